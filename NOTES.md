@@ -1,0 +1,15 @@
+# Notes
+
+## Open questions about the spec
+1. **Does pooling change the share of a group that has enough samples?** Taken as no. A small group takes its share from all the valid samples in a wider pool, its own and those of large groups included. A large group keeps its own share, so one thin month can't reprice a whole region.
+2. **What if the contract's last pool is still too small?** The group takes the contract's fallback percentage. If the contract has none, the whole settlement is refused, since any share would be made up.
+3. **Who pays for "no fault found"?** The carmaker. The part is a valid sample that wasn't found to be the supplier's fault.
+4. **Where is money rounded?** Once for each group, to the nearest cent, and the supplier pays an exact half cent. Portions aren't worked out for single claims.
+
+## Rules that must always hold
+1. Every claim belongs to exactly one group in each settlement.
+2. A group with too few valid samples is pooled in the contract's stated order, and never sets its own share.
+3. The supplier's and the carmaker's portions add up to the claim costs exactly.
+4. An overturned verdict or a sample that was thrown out has no say in any share.
+5. Nobody is charged twice: over all settlements, a group's debit notes less its credit notes come to just what the supplier owes for it now.
+6. A settlement that has been issued is never changed or replaced.
