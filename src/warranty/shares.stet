@@ -1,0 +1,28 @@
+// Money, and how a cost is split between the supplier and the carmaker.
+pub module
+
+// An amount in the contract's currency.
+pub type Money = Decimal(2)
+pub type Cost = Money where it >= 0
+
+// The supplier's share. It stays a fraction, so that a third isn't rounded before it's applied.
+pub data Share { numerator: Int, denominator: Int }
+  where 0 <= numerator <= denominator and denominator > 0
+
+pub data Portions { supplier: Cost, carmaker: Cost }
+
+// Rounds the supplier's portion to the nearest cent, with a half going up. The carmaker pays the
+// rest.
+pub fn Share.split(self, cost: Cost) -> Portions {
+  claim result.supplier + result.carmaker == cost
+  claim @rounds_to(cost, result.supplier)
+
+  supplier = cost.mul_div(@numerator, @denominator, :half_up) else never
+  Portions { supplier, carmaker: cost - supplier }
+}
+
+// Whether `portion` is this share of `cost`, to the nearest cent.
+pub spec fn Share.rounds_to(self, cost: Money, portion: Money) -> Bool {
+  excess = portion.units * @denominator - cost.units * @numerator
+  -@denominator < 2 * excess <= @denominator
+}
