@@ -1,0 +1,98 @@
+// Which returned parts count, and whose fault each one was.
+pub module
+
+import ./groups { Group, Name }
+import ./refusals { Refusal }
+import ./repeats { first_repeat }
+
+// A part that came back for examination. No verdict can make one that's thrown out count.
+pub data Sample { part: Name, group: Group, status: Status = :accepted }
+pub type Status = accepted | thrown_out
+
+// A verdict overturns those on the same part that have a lower revision.
+pub data Verdict { part: Name, revision: Revision, finding: Finding }
+pub type Revision = Int where it >= 1
+pub type Finding = supplier | carmaker | no_fault_found
+
+// A sample that has a verdict and wasn't thrown out.
+pub data ValidSample { group: Group, is_supplier_fault: Bool }
+
+internal fn find_valid(samples: [Sample], verdicts: [Verdict]) -> List<ValidSample> {
+  claim if succeeds { result == valid_samples(samples, verdicts) }
+
+  check_parts(samples, verdicts)
+  standing = standing_verdicts(verdicts)
+  samples
+    .filter(sample => sample.status is :accepted and standing.has(sample.part))
+    .map(sample => ValidSample {
+      group: sample.group,
+      is_supplier_fault: standing[sample.part].finding is :supplier,
+    })
+}
+
+fn check_parts(samples: [Sample], verdicts: [Verdict]) {
+  if first_repeat(samples, sample => sample.part) is some(part) {
+    fail Refusal.repeated_sample(part)
+  }
+
+  // A verdict with a mistyped part would leave the one that it should overturn standing.
+  parts = Set.of(samples.map(sample => sample.part))
+  for verdict in verdicts {
+    if not parts.has(verdict.part) { fail Refusal.verdict_without_sample(verdict.part) }
+  }
+}
+
+// Returns each part's latest verdict.
+fn standing_verdicts(verdicts: [Verdict]) -> Map<Name, Verdict> {
+  claim if succeeds {
+    every part: Name { result.has(part) == has_verdict(verdicts, part) }
+  }
+
+  claim if succeeds {
+    every part, verdict in result {
+      (verdict.finding is :supplier) == blames_supplier(verdicts, part)
+    }
+  }
+
+  if first_repeat(verdicts, verdict => (verdict.part, verdict.revision)) is some((part, revision)) {
+    fail Refusal.repeated_verdict(part, revision)
+  }
+
+  var standing = Map<Name, Verdict>()
+  for at, verdict in verdicts {
+    invariant every part, latest in standing { latest.part == part and verdicts.has(latest) }
+    invariant every seen in verdicts[..at] {
+      standing.get(seen.part) is some(latest) and latest.revision >= seen.revision
+    }
+
+    if standing.get(verdict.part) is some(other) and other.revision > verdict.revision { continue }
+    standing[verdict.part] = verdict
+  }
+
+  standing
+}
+
+pub spec fn valid_samples(samples: [Sample], verdicts: [Verdict]) -> [ValidSample] {
+  samples
+    .filter(sample => sample.status is not :thrown_out and has_verdict(verdicts, sample.part))
+    .map(sample => ValidSample {
+      group: sample.group,
+      is_supplier_fault: blames_supplier(verdicts, sample.part),
+    })
+}
+
+spec fn has_verdict(verdicts: [Verdict], part: Name) -> Bool {
+  any verdict in verdicts { verdict.part == part }
+}
+
+spec fn blames_supplier(verdicts: [Verdict], part: Name) -> Bool {
+  any verdict in verdicts {
+    verdict.part == part and verdict.finding is :supplier and not is_overturned(verdicts, verdict)
+  }
+}
+
+spec fn is_overturned(verdicts: [Verdict], verdict: Verdict) -> Bool {
+  any later in verdicts {
+    later.part == verdict.part and later.revision > verdict.revision
+  }
+}
