@@ -31,8 +31,8 @@ type Level { step: Step, tallies: Map<Pool, Tally> }
 
 // The samples are counted once for each step, so that finding a group's basis only takes lookups.
 internal type Pools {
-  contract: Contract,
-  samples: List<ValidSample>,
+  internal readonly contract: Contract,
+  internal readonly samples: List<ValidSample>,
   own: Level,
   wider: List<Level>,
 }
@@ -42,6 +42,8 @@ internal type Pools {
   }
 
 internal fn Pools.new(contract: Contract, take samples: List<ValidSample>) -> Pools {
+  claim identical(result.contract, contract) and result.samples == old samples
+
   own = Level.new(contract, unpooled, samples)
   wider = contract.pooling.map(step => Level.new(contract, step, samples))
   Pools { contract, samples, own, wider }
@@ -100,6 +102,7 @@ spec fn Level.counts(self, contract: Contract, samples: [ValidSample]) -> Bool {
 
 // Whether the contract gives the group this basis.
 pub spec fn Basis.follows(self, contract: Contract, samples: [ValidSample], group: Group) -> Bool {
+  opaque
   own = own_samples(samples, group)
   first_large_pool = contract.pooling.find_where(step => {
     pool_samples(contract, step, samples, group).size >= contract.min_samples

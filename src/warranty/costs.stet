@@ -1,0 +1,96 @@
+// Puts the claims into their groups, and splits each group's costs.
+pub module
+
+import ./contracts { Contract }
+import ./groups { Group, Name }
+import ./pooling { Basis, Pools }
+import ./refusals { Refusal }
+import ./repeats { first_repeat }
+import ./sampling { ValidSample }
+import ./shares { Cost, Portions }
+
+// One repair under warranty.
+pub data Claim { id: Name, group: Group, cost: Cost }
+
+// How one group is settled. `claims` has the ids of its claims, in order.
+pub data Line { group: Group, cost: Cost, basis: Basis, portions: Portions, claims: List<Name> }
+
+// Returns a line for each group that has claims, in order of market and month.
+internal fn apportion(contract: Contract, claims: [Claim], samples: [ValidSample]) -> List<Line> {
+  claim if succeeds { has_one_line_for_each(result, claims) }
+  claim if succeeds {
+    every line in result {
+      line.settles(claims.filter(each => each.group == line.group))
+        and line.basis.follows(contract, samples, line.group)
+    }
+  }
+
+  claim if succeeds {
+    result.sum(line => line.portions.supplier + line.portions.carmaker)
+      == claims.sum(each => each.cost)
+  }
+
+  check_claims(claims)
+  pools = Pools.new(contract, samples)
+  batches(claims).map(batch => {
+    batch.line(pools.basis_for(batch.group) else fail Refusal.no_share(batch.group))
+  })
+}
+
+fn check_claims(claims: [Claim]) {
+  if first_repeat(claims, each => each.id) is some(id) { fail Refusal.repeated_claim(id) }
+
+  // No cost is negative, so if this total fits, then so does every other.
+  if claims.sum(each => i128(each.cost.units)) > Int.max_value() { fail Refusal.costs_too_large }
+}
+
+// All the claims of one group.
+data Batch { group: Group, claims: List<Claim> }
+
+fn batches(claims: [Claim]) -> List<Batch> {
+  claim every batch in result {
+    batch.claims == claims.filter(each => each.group == batch.group)
+  }
+
+  claim every each in claims {
+    any batch in result { batch.group == each.group }
+  }
+
+  claim every j in 0..result.size {
+    every i in 0..j { result[i].group != result[j].group }
+  }
+
+  claim result.sum(batch => batch.claims.sum(each => each.cost)) == claims.sum(each => each.cost)
+
+  by_group = claims.group_by(each => each.group)
+  proof sum_by_groups(claims, each => each.group, by_group, each => each.cost.units)
+
+  var found = by_group.map((group, members) => Batch { group, claims: members })
+  found.sort_by(batch => batch.group)
+  found
+}
+
+fn Batch.line(self, basis: Basis) -> Line {
+  claim result.group == @group and result.basis == basis and result.settles(@claims)
+
+  cost = @claims.sum(each => each.cost)
+  ids = @claims.map(each => each.id).sorted()
+  Line { group: @group, cost, basis, portions: basis.share().split(cost), claims: ids }
+}
+
+pub spec fn has_one_line_for_each(lines: [Line], claims: [Claim]) -> Bool {
+  (every each in claims {
+    any line in lines { line.group == each.group }
+  })
+    and every j in 0..lines.size {
+      every i in 0..j { lines[i].group != lines[j].group }
+    }
+}
+
+// Whether this line lists just these claims, and splits their cost by its basis.
+pub spec fn Line.settles(self, claims: [Claim]) -> Bool {
+  is_permutation(@claims, claims.map(each => each.id))
+    and @cost == claims.sum(each => each.cost)
+    and @portions.supplier + @portions.carmaker == @cost
+    and @basis.share().rounds_to(@cost, @portions.supplier)
+}
