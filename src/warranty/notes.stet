@@ -1,0 +1,60 @@
+// The debit and credit notes that take the supplier from what it was billed to what it owes.
+pub module
+
+import ./groups { Group }
+import ./shares { Cost, Money }
+
+// The supplier pays a debit note, and gets a credit note's amount back.
+pub type Kind = debit | credit
+pub type Amount = Money where it > 0
+pub data Note { group: Group, kind: Kind, amount: Amount }
+
+// What this note adds to the supplier's bill, which is negative for a credit.
+pub fn Note.change(self) -> Money {
+  match @kind {
+    :debit => @amount
+    :credit => -@amount
+  }
+}
+
+// An amount for each group. A group that's left out has nothing.
+internal type Balances = Map<Group, Cost>
+
+internal fn balance(balances: Balances, group: Group) -> Cost { balances.get(group) else 0 }
+
+// Returns a note for each group whose balance differs, in order of market and month.
+internal fn notes_between(billed: Balances, owed: Balances) -> List<Note> {
+  claim every group: Group {
+    balance(billed, group) + net_change(result, group) == balance(owed, group)
+  }
+
+  claim every note in result {
+    balance(billed, note.group) + note.change() == balance(owed, note.group)
+  }
+
+  groups = Set.of(billed.keys() + owed.keys()).keys().sorted()
+  var notes = List<Note>()
+  for at, group in groups {
+    invariant every other: Group {
+      net_change(notes, other)
+        == if groups[..at].has(other) { balance(owed, other) - balance(billed, other) } else { 0 }
+    }
+
+    change = balance(owed, group) - balance(billed, group)
+    if change == 0 { continue }
+    notes.push(Note {
+      group,
+      kind: if change > 0 { :debit } else { :credit },
+      amount: change.abs(),
+    })
+  }
+
+  notes
+}
+
+// A group's debits less its credits.
+pub spec fn net_change(notes: [Note], group: Group) -> Money {
+  notes
+    .filter(note => note.group == group)
+    .sum(note => if note.kind is :debit { note.amount } else { -note.amount })
+}
