@@ -17,6 +17,7 @@ pub data Line { group: Group, cost: Cost, basis: Basis, portions: Portions, clai
 
 // Returns a line for each group that has claims, in order of market and month.
 internal fn apportion(contract: Contract, claims: [Claim], samples: [ValidSample]) -> List<Line> {
+  claim if succeeds { claims.all_distinct(each => each.id) }
   claim if succeeds { has_one_line_for_each(result, claims) }
   claim if succeeds {
     every line in result {
@@ -39,9 +40,7 @@ internal fn apportion(contract: Contract, claims: [Claim], samples: [ValidSample
 
 fn check_claims(claims: [Claim]) {
   if first_repeat(claims, each => each.id) is some(id) { fail Refusal.repeated_claim(id) }
-
-  // No cost is negative, so if this total fits, then so does every other.
-  if claims.sum(each => i128(each.cost.units)) > Int.max_value() { fail Refusal.costs_too_large }
+  if not shares.total_fits(claims, each => each.cost) { fail Refusal.costs_too_large }
 }
 
 // All the claims of one group.

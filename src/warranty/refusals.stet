@@ -10,6 +10,9 @@ pub type Refusal =
   | repeated_claim(id: Name)
   | costs_too_large
   | no_share(Group)
+  | unknown_market(Name)
+  | out_of_sequence(expected: Int, found: Int)
+  | inconsistent_settlement(number: Int)
 
 pub Refusal is Shown {
   fn text(self) -> LogLine {
@@ -21,6 +24,11 @@ pub Refusal is Shown {
       :costs_too_large => "the claim costs add up to more than an amount can hold"
       :no_share(group) =>
         "{group} has too few valid samples in every pool, and the contract has no fallback_percent"
+      :unknown_market(market) => "market {market} isn't in the contract"
+      :out_of_sequence(expected, found) =>
+        "expected settlement {expected}, but found settlement {found}"
+      :inconsistent_settlement(number) =>
+        "settlement {number} doesn't add up, or doesn't follow from the ones before it"
     }
   }
 }

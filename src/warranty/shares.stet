@@ -5,6 +5,11 @@ pub module
 pub type Money = Decimal(2)
 pub type Cost = Money where it >= 0
 
+// No cost is negative, so if the total fits in an amount, then so does the sum of any part.
+internal fn total_fits<T>(items: [T], cost: pure fn(T) -> Cost) -> Bool {
+  items.sum(item => i128(cost(item).units)) <= Int.max_value()
+}
+
 // The supplier's share. It stays a fraction, so that a third isn't rounded before it's applied.
 pub data Share { numerator: Int, denominator: Int }
   where 0 <= numerator <= denominator and denominator > 0

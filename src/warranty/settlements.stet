@@ -1,0 +1,135 @@
+// The library's entry point. Record the earlier settlements in a Ledger, and ask it for the next.
+pub module
+
+import ./contracts { Contract }
+import ./costs { Claim, Line }
+import ./groups { Group }
+import ./notes { Balances, Note, balance, net_change, notes_between }
+import ./refusals { Refusal }
+import ./repeats { first_repeat }
+import ./sampling { Sample, Verdict }
+import ./shares { Cost, Money }
+
+// All that's known today, including what earlier settlements covered.
+pub data Facts { claims: List<Claim>, samples: List<Sample>, verdicts: List<Verdict> }
+
+// The lines restate every group in full, and the notes have what changed since the last settlement.
+pub data Settlement { number: Int, notes: List<Note>, lines: List<Line> }
+
+// What the settlements that were recorded have billed the supplier.
+pub type Ledger { pub readonly last_number: Int, balances: Balances }
+
+pub fn Ledger.new() -> Ledger {
+  claim result.last_number == 0 and every group: Group { result.billed(group) == 0 }
+
+  Ledger { last_number: 0, balances: Map() }
+}
+
+// Returns the group's debit notes less its credit notes, over all the settlements so far.
+pub fn Ledger.billed(self, group: Group) -> Cost { balance(@balances, group) }
+
+// Works out the next settlement. It's only a proposal until it's passed to `record`.
+pub fn Ledger.settle(self, contract: Contract, facts: Facts) -> Settlement fails Refusal {
+  claim if succeeds { result.number == @last_number + 1 }
+
+  // Every claim belongs to exactly one group.
+  claim if succeeds { costs.has_one_line_for_each(result.lines, facts.claims) }
+  claim if succeeds {
+    every line in result.lines {
+      line.settles(facts.claims.filter(each => each.group == line.group))
+    }
+  }
+
+  claim if succeeds { facts.claims.all_distinct(each => each.id) }
+
+  // Each share is the one that the contract gives, going by the verdicts that stand.
+  claim if succeeds {
+    every line in result.lines {
+      line.basis.follows(
+        contract,
+        sampling.valid_samples(facts.samples, facts.verdicts),
+        line.group,
+      )
+    }
+  }
+
+  // No cent is lost or made up.
+  claim if succeeds {
+    result.lines.sum(line => line.portions.supplier + line.portions.carmaker)
+      == facts.claims.sum(each => each.cost)
+  }
+
+  // Nobody is charged twice.
+  claim if succeeds { @is_squared_by(result) }
+
+  for each in facts.claims { check_market(contract, each.group) }
+  for sample in facts.samples { check_market(contract, sample.group) }
+
+  valid = sampling.find_valid(facts.samples, facts.verdicts)
+  lines = costs.apportion(contract, facts.claims, valid)
+  Settlement {
+    number: @last_number + 1,
+    notes: notes_between(@balances, supplier_portions(lines)),
+    lines,
+  }
+}
+
+// Adds a settlement that was issued. They have to be recorded in order, starting with the first.
+pub fn Ledger.record(edit self, settlement: Settlement) fails Refusal {
+  claim if fails { identical(self, old self) }
+  claim if succeeds {
+    @last_number == settlement.number and @last_number == old @last_number + 1
+  }
+
+  claim if succeeds {
+    every group: Group {
+      @billed(group) == (old self).billed(group) + net_change(settlement.notes, group)
+    }
+  }
+
+  expected = @last_number + 1
+  if settlement.number != expected { fail Refusal.out_of_sequence(expected, settlement.number) }
+  if not are_consistent(settlement.lines) { fail Refusal.inconsistent_settlement(expected) }
+
+  owed = supplier_portions(settlement.lines)
+  if settlement.notes != notes_between(@balances, owed) {
+    fail Refusal.inconsistent_settlement(expected)
+  }
+
+  self = Ledger { last_number: expected, balances: owed }
+}
+
+// A mistyped market would otherwise become a group of its own.
+fn check_market(contract: Contract, group: Group) {
+  if not contract.markets.has(group.market) { fail Refusal.unknown_market(group.market) }
+}
+
+fn are_consistent(lines: [Line]) -> Bool {
+  first_repeat(lines, line => line.group) is none
+    and shares.total_fits(lines, line => line.cost)
+    and lines.all(line => line.portions == line.basis.share().split(line.cost))
+}
+
+fn supplier_portions(lines: [Line]) -> Balances {
+  claim every group: Group { balance(result, group) == supplier_owes(lines, group) }
+
+  var owed: Balances = Map()
+  for at, line in lines {
+    invariant every group: Group { balance(owed, group) == supplier_owes(lines[..at], group) }
+
+    owed.get_or_insert(line.group, 0) += line.portions.supplier
+  }
+
+  owed
+}
+
+// Whether the settlement's notes bring every group's bill to what the supplier owes for it.
+pub spec fn Ledger.is_squared_by(self, settlement: Settlement) -> Bool {
+  every group: Group {
+    @billed(group) + net_change(settlement.notes, group) == supplier_owes(settlement.lines, group)
+  }
+}
+
+spec fn supplier_owes(lines: [Line], group: Group) -> Money {
+  lines.filter(line => line.group == group).sum(line => line.portions.supplier)
+}

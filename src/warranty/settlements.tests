@@ -1,0 +1,116 @@
+import ./fixtures { example_contract, group }
+
+// January has two supplier faults in three samples, and February has one in four.
+fn example_facts() -> Facts {
+  january = group("DE 2026-01")
+  february = group("DE 2026-02")
+  Facts {
+    claims: [
+      Claim { id: "C1", group: january, cost: 900 },
+      Claim { id: "C2", group: february, cost: 400 },
+    ],
+    samples: List.filled_by(7, n => Sample {
+      part: "P{n}",
+      group: if n < 3 { january } else { february },
+    }),
+    verdicts: List.filled_by(7, n => Verdict {
+      part: "P{n}",
+      revision: 1,
+      finding: if n is 0 | 1 | 3 { :supplier } else { :carmaker },
+    }),
+  }
+}
+
+// Settles and records, and returns the notes in words.
+fn Ledger.issue(edit self, facts: Facts) -> List<Text> {
+  settlement = @settle(example_contract(), facts)
+  @record(settlement)
+  settlement.notes.map(note => "{note.kind} {note.group} {note.amount}")
+}
+
+test "the first settlement debits everything, and the same facts again cost nothing" {
+  var ledger = Ledger.new()
+  expect ledger.issue(example_facts()) == ["debit DE 2026-01 600.00", "debit DE 2026-02 100.00"]
+  expect ledger.issue(example_facts()).is_empty()
+}
+
+test "an overturned verdict is credited, and debited again if it's restored" {
+  var ledger = Ledger.new(), facts = example_facts()
+  _ = ledger.issue(facts)
+
+  facts.verdicts.push(Verdict { part: "P0", revision: 2, finding: :no_fault_found })
+  expect ledger.issue(facts) == ["credit DE 2026-01 300.00"]
+
+  facts.verdicts.push(Verdict { part: "P0", revision: 3, finding: :supplier })
+  expect ledger.issue(facts) == ["debit DE 2026-01 300.00"]
+  expect ledger.billed(group("DE 2026-01")) == 600
+}
+
+test "a group that loses a sample is pooled, and then follows the pool's verdicts" {
+  var ledger = Ledger.new(), facts = example_facts()
+  _ = ledger.issue(facts)
+
+  facts.samples[2].status = :thrown_out
+  expect ledger.issue(facts) == ["credit DE 2026-01 150.00"]
+
+  facts.verdicts.push(Verdict { part: "P4", revision: 2, finding: :supplier })
+  expect ledger.issue(facts) == ["debit DE 2026-01 150.00", "debit DE 2026-02 100.00"]
+}
+
+test "a claim that moves to another group is credited in the one that it left" {
+  var ledger = Ledger.new(), facts = example_facts()
+  _ = ledger.issue(facts)
+
+  facts.claims[0].group = group("DE 2026-02")
+  expect ledger.issue(facts) == ["credit DE 2026-01 600.00", "debit DE 2026-02 225.00"]
+}
+
+test "a claim or a sample has to be from one of the contract's markets" {
+  var facts = example_facts()
+  if each(true, false) {
+    facts.claims[1].group.market = "de"
+  } else {
+    facts.samples[6].group.market = "de"
+  }
+
+  expect Ledger.new().settle(example_contract(), facts) fails :unknown_market("de")
+}
+
+test "a settlement can't be recorded twice, or skipped" {
+  var ledger = Ledger.new(), empty = Ledger.new()
+  first = ledger.settle(example_contract(), example_facts())
+  ledger.record(first)
+  expect ledger.record(first) fails :out_of_sequence(2, 1)
+  expect empty.record(ledger.settle(example_contract(), example_facts())) fails :out_of_sequence(
+    1,
+    2,
+  )
+}
+
+type Damage = lost_note | wrong_kind | wrong_cost | wrong_portion | repeated_group | huge_total
+
+test "an earlier settlement that doesn't add up is refused" {
+  var ledger = Ledger.new(), first = ledger.settle(example_contract(), example_facts())
+  unbilled = Line {
+    ..first.lines[0],
+    cost: 0,
+    basis: :fallback(0),
+    portions: shares.Portions { supplier: 0, carmaker: 0 },
+  }
+
+  match each(Damage.all) {
+    :lost_note => first.notes.truncate(1)
+    :wrong_kind => first.notes[0].kind = :credit
+    :wrong_cost => first.lines[0].cost += 0.01
+    :wrong_portion => first.lines[0].portions.carmaker += 0.01
+    :repeated_group => first.lines.push(unbilled)
+    :huge_total => {
+      cost = Money.units(Int.max_value())
+      portions = shares.Portions { supplier: 0, carmaker: cost }
+      first.lines.push(Line { ..unbilled, group: group("US 2026-01"), cost, portions })
+    }
+  }
+
+  expect ledger.record(first) fails :inconsistent_settlement(1)
+  expect ledger.last_number == 0
+}
