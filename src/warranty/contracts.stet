@@ -1,6 +1,7 @@
 // What the two parties agreed about sample sizes and pooling.
 pub module
 
+import json { Json }
 import time
 import ./groups { Group, Name }
 
@@ -17,6 +18,8 @@ pub data Contract {
   // The supplier's share when no pool is large enough.
   fallback_percent: Percent? = none,
 }
+
+pub Contract is Json
 
 // How far a pool reaches from the group that needs it. Periods follow the calendar.
 pub data Step { area: Area, period: Period }

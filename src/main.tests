@@ -1,0 +1,92 @@
+// Runs the real main on a simulated machine, with a copy of the example in case/.
+import server/scenarios { CommandResult, read_file, run_command, write_file }
+
+const example = embed "../example/"
+
+fn with_example(scene: fn()) {
+  scenarios.run(main, autostart: false, () => {
+    for (name, contents) in example { write_file("case/{name}", contents) }
+    scene()
+  })
+}
+
+fn change_file(path: Str, from: Str, to: Str) {
+  text = read_file(path) else panic("the file should exist")
+  expect text.contains(from)
+  write_file(path, text.replace(from, to))
+}
+
+fn refused(message: Str) -> CommandResult {
+  CommandResult { exit_code: 1, stderr: "warranty: {message}\n" }
+}
+
+const first_report = """
+  Group       Claims     Cost  Supplier  Carmaker  Supplier's share
+  DE 2026-01       2   900.00    600.00    300.00  2/3 of its own samples
+  DE 2026-02       1   400.00    100.00    300.00  1/4 of its own samples
+  FR 2026-01       1   250.50    125.25    125.25  4/8 pooled by region and year
+  US 2026-03       1  1000.00    400.00    600.00  40.00% fallback
+  Total            5  2550.50   1225.25   1325.25
+
+  Group       Note   Amount
+  DE 2026-01  debit  600.00
+  DE 2026-02  debit  100.00
+  FR 2026-01  debit  125.25
+  US 2026-03  debit  400.00
+
+  The supplier pays 1225.25.
+
+  """
+
+test "preview prints the shares and the notes" with scenarios {
+  with_example(() => {
+    expect run_command("preview case")
+      == CommandResult { stdout: "Preview of settlement 1, not issued\n\n{first_report}" }
+  })
+}
+
+fn preview_changed(name: Str, from: Str, to: Str) -> CommandResult {
+  original = read_file("case/{name}") else panic("the file should exist")
+  change_file("case/{name}", from, to)
+  outcome = run_command("preview case")
+  write_file("case/{name}", original)
+  outcome
+}
+
+test "a mistake in the facts is refused" with scenarios {
+  with_example(() => {
+    expect preview_changed("claims.csv", "500.00", "-1")
+      == refused("claims.csv: cost: must be at least 0, on line 2")
+    expect preview_changed("claims.csv", "500.00", "1.005")
+      == refused("claims.csv: cost: must be a number with at most 2 decimal places, on line 2")
+    expect preview_changed("claims.csv", "C2", "")
+      == refused("claims.csv: id: can't be blank, on line 3")
+    expect preview_changed("claims.csv", "C2", " C1") == refused("claim C1 is listed twice")
+    expect preview_changed("samples.csv", "FR", "fr") == refused("market fr isn't in the contract")
+    expect preview_changed("verdicts.csv", "P2,1", "P1,1")
+      == refused("part P1 has two verdicts with revision 1")
+    expect preview_changed("verdicts.csv", "P2,1", "P2,0")
+      == refused("verdicts.csv: revision: must be at least 1, on line 3")
+  })
+}
+
+test "a mistake in the contract is refused" with scenarios {
+  with_example(() => {
+    expect preview_changed("contract.json", ": 3", ": 0")
+      == refused(`contract.json: "min_samples": must be at least 1`)
+    expect preview_changed("contract.json", "40", "100.01")
+      == refused(`contract.json: "fallback_percent": must be 0 to 100`)
+    expect preview_changed("contract.json", "FR", "DE")
+      == refused(`contract.json: "markets.*, line 3": appears twice`)
+    expect preview_changed("contract.json", "fallback_percent", "fallback") == refused(
+      "contract.json: line 8: the name at column 3 isn't allowed here. Did you mean fallback_percent?"
+    )
+  })
+}
+
+test "a missing folder or a wrong command line is refused" with scenarios {
+  with_example(() => {
+    expect run_command("preview other") == refused(`"other/contract.json": no such file or folder`)
+    expect run_command("preview").exit_code == 2
+  })
+}

@@ -1,0 +1,56 @@
+// Lays out a settlement for people to read.
+
+import unicode
+import ./warranty/costs { Line }
+import ./warranty/notes { Note }
+import ./warranty/pooling { Basis }
+import ./warranty/settlements { Settlement }
+
+pub fn describe(settlement: Settlement) -> Text {
+  "{describe_lines(settlement.lines)}\n{describe_notes(settlement.notes)}"
+}
+
+fn describe_lines(lines: [Line]) -> Text {
+  var rows: List<List<Text>> = [
+    ["Group", "Claims", "Cost", "Supplier", "Carmaker", "Supplier's share"],
+  ]
+  for line in lines {
+    rows.push([
+      "{line.group}",
+      "{line.claims.size}",
+      "{line.cost}",
+      "{line.portions.supplier}",
+      "{line.portions.carmaker}",
+      describe_basis(line.basis),
+    ])
+  }
+
+  rows.push([
+    "Total",
+    "{lines.sum(line => line.claims.size)}",
+    "{lines.sum(line => line.cost)}",
+    "{lines.sum(line => line.portions.supplier)}",
+    "{lines.sum(line => line.portions.carmaker)}",
+  ])
+  unicode.format_table(rows, [:left, :right, :right, :right, :right])
+}
+
+fn describe_basis(basis: Basis) -> Text {
+  match basis {
+    :own(tally) => "{tally.supplier_faults}/{tally.valid} of its own samples"
+    :pooled(step, tally) =>
+      "{tally.supplier_faults}/{tally.valid} pooled by {step.area} and {step.period}"
+    :fallback(percent) => "{percent}% fallback"
+  }
+}
+
+fn describe_notes(issued: [Note]) -> Text {
+  if issued.is_empty() { return "There are no debit or credit notes.\n" }
+
+  var rows: List<List<Text>> = [["Group", "Note", "Amount"]]
+  for note in issued { rows.push(["{note.group}", "{note.kind}", "{note.amount}"]) }
+
+  net = issued.sum(note => note.change())
+  outcome = if net < 0 { "gets back" } else { "pays" }
+  "{unicode.format_table(rows, [:left, :left, :right])}\nThe supplier {outcome} {net.abs()}.\n"
+}
