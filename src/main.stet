@@ -2,25 +2,64 @@
 
 import cli
 import io
+import ./archive
 import ./inputs
 import ./report
-import ./warranty/settlements { Ledger }
+import ./warranty/settlements { Ledger, Settlement }
+
+// A settlement that has been issued is never changed or replaced.
+claim never uses files except [files.read, io.make_folders, io.save_new, io.sync]
 
 // Settles warranty costs between a carmaker and its supplier.
 type Command =
-  | preview(folder: cli.File)  // print the next settlement without issuing it
+  | preview(folder: cli.File)               // print the next settlement without issuing it
+  | settle(folder: cli.File)                // issue the next settlement, if anything has changed
+  | show(folder: cli.File, number: Number)  // print a settlement that was issued
+
+type Number = Int where it >= 1
 
 Command is cli.Cli
 
+// The ledger is read before the facts, so that a slow run can't follow another's settlement with
+// older facts.
+fn next_settlement(folder: Path, ledger: Ledger) -> Settlement {
+  ledger.settle(inputs.read_contract(folder), inputs.read_facts(folder))
+}
+
 fn preview(folder: Path) -> Text {
-  next = Ledger.new().settle(inputs.read_contract(folder), inputs.read_facts(folder))
+  claim never uses files except [files.read]
+
+  history = archive.read(folder, archive.last_number(folder))
+  next = next_settlement(folder, history.ledger)
   "Preview of settlement {next.number}, not issued\n\n{report.describe(next)}"
+}
+
+fn settle(folder: Path) -> Text {
+  history = archive.read(folder, archive.last_number(folder))
+  next = next_settlement(folder, history.ledger)
+  if history.latest is some(latest) and latest.lines == next.lines {
+    archive.sync(folder)
+    return "Nothing has changed since settlement {latest.number}.\n"
+  }
+
+  archive.add(folder, next)
+  describe_issued(next)
+}
+
+fn show(folder: Path, number: Number) -> Text {
+  describe_issued(archive.read(folder, number).latest else panic("at least one was read"))
+}
+
+fn describe_issued(settlement: Settlement) -> Text {
+  "Settlement {settlement.number}\n\n{report.describe(settlement)}"
 }
 
 fn main() -> u8 {
   command = cli.read<Command>("warranty") catch e { return cli.report(e) }
   output = match command {
     :preview(folder) => preview(folder.path())
+    :settle(folder) => settle(folder.path())
+    :show(folder, number) => show(folder.path(), number)
   } catch e {
     return io.report(1, "warranty: {e}")
   }

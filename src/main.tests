@@ -1,5 +1,7 @@
 // Runs the real main on a simulated machine, with a copy of the example in case/.
-import server/scenarios { CommandResult, read_file, run_command, write_file }
+import server/scenarios {
+  CommandResult, check_all_or_nothing, check_concurrent, read_file, run_command, write_file,
+}
 
 const example = embed "../example/"
 
@@ -88,5 +90,85 @@ test "a missing folder or a wrong command line is refused" with scenarios {
   with_example(() => {
     expect run_command("preview other") == refused(`"other/contract.json": no such file or folder`)
     expect run_command("preview").exit_code == 2
+  })
+}
+
+const second_report = """
+  Group       Claims     Cost  Supplier  Carmaker  Supplier's share
+  DE 2026-01       2   900.00    300.00    600.00  2/6 pooled by market and quarter
+  DE 2026-02       1   400.00      0.00    400.00  0/4 of its own samples
+  FR 2026-01       1   250.50    107.36    143.14  3/7 pooled by region and year
+  US 2026-03       1  1000.00    400.00    600.00  40.00% fallback
+  Total            5  2550.50    807.36   1743.14
+
+  Group       Note    Amount
+  DE 2026-01  credit  300.00
+  DE 2026-02  credit  100.00
+  FR 2026-01  credit   17.89
+
+  The supplier gets back 417.89.
+
+  """
+
+fn settle_and_appeal() {
+  expect run_command("settle case") == CommandResult { stdout: "Settlement 1\n\n{first_report}" }
+  change_file("case/samples.csv", "P3,DE,2026-01,accepted", "P3,DE,2026-01,thrown_out")
+  change_file("case/verdicts.csv", "P5,", "P4,2,carmaker\nP5,")
+}
+
+test "an appeal is settled once, and earlier settlements stay as they were" with scenarios {
+  with_example(() => {
+    settle_and_appeal()
+    expect run_command("preview case")
+      == CommandResult { stdout: "Preview of settlement 2, not issued\n\n{second_report}" }
+    expect run_command("settle case") == CommandResult { stdout: "Settlement 2\n\n{second_report}" }
+    expect run_command("settle case")
+      == CommandResult { stdout: "Nothing has changed since settlement 2.\n" }
+    expect run_command("show case 1") == CommandResult { stdout: "Settlement 1\n\n{first_report}" }
+    expect run_command("show case 2") == CommandResult { stdout: "Settlement 2\n\n{second_report}" }
+    expect run_command("show case 3")
+      == refused(`"case/settlements/3.json": no such file or folder`)
+  })
+}
+
+test "a change that moves no money is still put on record" with scenarios {
+  with_example(() => {
+    expect run_command("settle case").exit_code == 0
+    change_file("case/claims.csv", "C1", "C9")
+    report = run_command("settle case").stdout
+    expect report.starts_with("Settlement 2\n")
+      and report.ends_with("There are no debit or credit notes.\n")
+  })
+}
+
+test "nothing is issued on top of a settlement that was edited" with scenarios {
+  with_example(() => {
+    settle_and_appeal()
+    change_file("case/settlements/1.json", `"amount": 600.00`, `"amount": 60.00`)
+    expect run_command("settle case")
+      == refused("settlement 1 doesn't add up, or doesn't follow from the ones before it")
+    expect read_file("case/settlements/2.json") is none
+  })
+}
+
+test "a settlement that's missing from the sequence isn't issued again" with scenarios {
+  with_example(() => {
+    write_file("case/settlements/2.json", "")
+    expect run_command("settle case")
+      == refused(`"case/settlements/1.json": no such file or folder`)
+  })
+}
+
+test "whatever fails, a settlement is issued whole or not at all" with scenarios {
+  with_example(() => {
+    if each(false, true) { settle_and_appeal() }
+    check_all_or_nothing("settle case")
+  })
+}
+
+test "two runs at once issue one settlement" with scenarios {
+  with_example(() => {
+    if each(false, true) { settle_and_appeal() }
+    check_concurrent("settle case", each("settle case", "preview case"), busy: ["another run"])
   })
 }

@@ -1,6 +1,7 @@
 // The library's entry point. Record the earlier settlements in a Ledger, and ask it for the next.
 pub module
 
+import json { Json }
 import ./contracts { Contract }
 import ./costs { Claim, Line }
 import ./groups { Group }
@@ -15,6 +16,8 @@ pub data Facts { claims: List<Claim>, samples: List<Sample>, verdicts: List<Verd
 
 // The lines restate every group in full, and the notes have what changed since the last settlement.
 pub data Settlement { number: Int, notes: List<Note>, lines: List<Line> }
+
+pub Settlement is Json { is_saved = true }
 
 // What the settlements that were recorded have billed the supplier.
 pub type Ledger { pub readonly last_number: Int, balances: Balances }

@@ -1,0 +1,54 @@
+// Keeps the settlements that were issued, as settlements/1.json and so on in a case's folder.
+
+import io
+import json
+import ./inputs { InvalidFile }
+import ./warranty/settlements { Ledger, Settlement }
+
+pub data History { ledger: Ledger, latest: Settlement? }
+
+pub data AlreadyIssued { number: Int }
+
+pub AlreadyIssued is Shown {
+  fn text(self) -> LogLine {
+    "another run has just issued settlement {@number}, so this one issued nothing"
+  }
+}
+
+// Returns the highest number that was issued, or 0 if there's none.
+pub fn last_number(folder: Path) -> Int {
+  names = io.list_names("{folder}/settlements") catch io.Error { reason: :missing, .. } { return 0 }
+  names.filter_map(name => (try name.strip_suffix(".json")).to_int()).max() else 0
+}
+
+// Reads and checks the settlements up to `last`. Only the latest is kept, since each lists every
+// claim.
+pub fn read(folder: Path, last: Int) -> History {
+  var history = History { ledger: Ledger.new(), latest: none }
+  for number in 1..=last {
+    source = io.read(path_of(folder, number))
+    settlement = json.decode_saved<Settlement>(source) catch e {
+      fail InvalidFile { file: "settlements/{number}.json", problem: "{e}" }
+    }
+
+    history.ledger.record(settlement)
+    history.latest = settlement
+  }
+
+  history
+}
+
+pub fn add(folder: Path, settlement: Settlement) {
+  io.make_folders("{folder}/settlements")
+  io.save_new(
+    path_of(folder, settlement.number),
+    json.pretty(json.encode(settlement)) + "\n",
+  ) catch io.Error { reason: :exists, .. } {
+    fail AlreadyIssued { number: settlement.number }
+  }
+}
+
+// Makes sure that what's there survives a power loss, even if the run that added it was killed.
+pub fn sync(folder: Path) { io.sync("{folder}/settlements") }
+
+fn path_of(folder: Path, number: Int) -> Path { "{folder}/settlements/{number}.json" }
