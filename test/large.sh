@@ -1,0 +1,53 @@
+#!/bin/sh
+set -e
+# Settles a million claims in 6,000 groups with the built program, and then overturns every verdict.
+claims=${CLAIMS:-1000000}
+
+mkdir case
+awk -v claims="$claims" '
+  function group(n) { return sprintf("M%d,%d-%02d", n % 50, 2016 + int(n / 600), int(n / 50) % 12 + 1) }
+  BEGIN {
+    for (n = 0; n < 50; n++) printf "%s\"M%d\": \"R%d\"", n ? ", " : "", n, n % 5 > "markets"
+
+    print "id,market,month,cost" > "case/claims.csv"
+    for (n = 0; n < claims; n++) printf "C%d,%s,100.01\n", n, group(n % 6000) > "case/claims.csv"
+
+    # Later groups get fewer samples, so that some have to be pooled.
+    samples = 50000
+    print "part,market,month,status" > "case/samples.csv"
+    print "part,revision,finding" > "case/verdicts.csv"
+    for (n = 0; n < samples; n++) {
+      printf "P%d,%s,accepted\n", n, group(int(6000 * (n / samples) ^ 3)) > "case/samples.csv"
+      printf "P%d,1,%s\n", n, n % 3 ? "carmaker" : "supplier" > "case/verdicts.csv"
+      printf "P%d,2,carmaker\n", n > "appeals"
+    }
+  }'
+
+cat > case/contract.json <<END
+{
+  "min_samples": 10,
+  "markets": {$(cat markets)},
+  "pooling": [{"area": "market", "period": "quarter"}, {"area": "region", "period": "year"}]
+}
+END
+
+"$PROGRAM" settle case > first
+grep -q 'of its own samples' first
+grep -q 'pooled by market and quarter' first
+grep -q 'pooled by region and year' first
+
+# The totals, in cents.
+grep '^Total' first | tr -d . > totals
+read -r _ count cost supplier carmaker < totals
+test "$count" -eq "$claims"
+test "$cost" -eq $((claims * 10001))
+test $((supplier + carmaker)) -eq "$cost"
+
+# With no fault left, the supplier gets back just what it paid, and only once.
+cat appeals >> case/verdicts.csv
+"$PROGRAM" settle case > second
+test "$(tail -n 1 second | tr -d .)" = "The supplier gets back $supplier"
+test "$("$PROGRAM" settle case)" = "Nothing has changed since settlement 2."
+
+"$PROGRAM" show case 1 > shown
+cmp first shown
