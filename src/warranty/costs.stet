@@ -55,10 +55,7 @@ fn batches(claims: [Claim]) -> List<Batch> {
     any batch in result { batch.group == each.group }
   }
 
-  claim every j in 0..result.size {
-    every i in 0..j { result[i].group != result[j].group }
-  }
-
+  claim result.all_distinct(batch => batch.group)
   claim result.sum(batch => batch.claims.sum(each => each.cost)) == claims.sum(each => each.cost)
 
   by_group = claims.group_by(each => each.group)
@@ -78,12 +75,9 @@ fn Batch.line(self, basis: Basis) -> Line {
 }
 
 pub spec fn has_one_line_for_each(lines: [Line], claims: [Claim]) -> Bool {
-  (every each in claims {
+  lines.all_distinct(line => line.group) and every each in claims {
     any line in lines { line.group == each.group }
-  })
-    and every j in 0..lines.size {
-      every i in 0..j { lines[i].group != lines[j].group }
-    }
+  }
 }
 
 // Whether this line lists just these claims, and splits their cost by its basis.

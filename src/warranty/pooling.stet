@@ -4,7 +4,7 @@ pub module
 import ./contracts { Contract, Percent, Pool, Step }
 import ./groups { Group }
 import ./sampling { ValidSample }
-import ./shares { Share }
+import ./shares { Cost, Share }
 
 // How many samples are valid, and how many of those are the supplier's fault.
 pub data Tally { valid: Int, supplier_faults: Int } where 0 <= supplier_faults <= valid
@@ -14,12 +14,28 @@ pub type Evidence = Tally where it.valid > 0
 pub type Basis = own(Evidence) | pooled(Step, Evidence) | fallback(Percent)
 
 pub fn Basis.share(self) -> Share {
+  claim if self is :own(tally) | :pooled(_, tally) {
+    result.numerator * tally.valid == result.denominator * tally.supplier_faults
+  }
+
+  claim if self is :fallback(percent) {
+    result.numerator * 10_000 == result.denominator * percent.units
+  }
+
   match self {
     :own(tally) | :pooled(_, tally) => Share {
       numerator: tally.supplier_faults,
       denominator: tally.valid,
     }
     :fallback(percent) => Share { numerator: percent.units, denominator: Percent(100).units }
+  }
+}
+
+// A party that no sample points to pays nothing, however the cost is rounded.
+pub proof fn the_blameless_pay_nothing(tally: Evidence, cost: Cost) {
+  claim if tally.supplier_faults == 0 { Basis.own(tally).share().split(cost).supplier == 0 }
+  claim if tally.supplier_faults == tally.valid {
+    Basis.own(tally).share().split(cost).carmaker == 0
   }
 }
 
