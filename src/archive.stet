@@ -3,7 +3,7 @@
 import io
 import json
 import ./inputs { InvalidFile }
-import ./warranty/settlements { Ledger, Settlement }
+import ./warranty/warranty { Ledger, Settlement }
 
 pub data History { ledger: Ledger, latest: Settlement? }
 

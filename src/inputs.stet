@@ -9,7 +9,7 @@ import ./warranty/contracts { Contract }
 import ./warranty/costs { Claim }
 import ./warranty/groups { Group, Name }
 import ./warranty/sampling { Finding, Revision, Sample, Status, Verdict }
-import ./warranty/settlements { Facts }
+import ./warranty/warranty { Facts }
 import ./warranty/shares { Cost }
 
 pub data InvalidFile { file: Text, problem: Text }

@@ -5,7 +5,7 @@ import io
 import ./archive
 import ./inputs
 import ./report
-import ./warranty/settlements { Ledger, Settlement }
+import ./warranty/warranty { Ledger, Settlement }
 
 // A settlement that has been issued is never changed or replaced.
 claim never uses files except [files.read, io.make_folders, io.save_new, io.sync]

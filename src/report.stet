@@ -4,7 +4,7 @@ import unicode
 import ./warranty/costs { Line }
 import ./warranty/notes { Note }
 import ./warranty/pooling { Basis }
-import ./warranty/settlements { Settlement }
+import ./warranty/warranty { Settlement }
 
 pub fn describe(settlement: Settlement) -> Text {
   "{describe_lines(settlement.lines)}\n{describe_notes(settlement.notes)}"

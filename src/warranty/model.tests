@@ -6,7 +6,7 @@ import ./fixtures { example_contract }
 import ./groups { Group }
 import ./refusals { Refusal }
 import ./sampling { Finding, Sample, Verdict }
-import ./settlements { Facts, Ledger }
+import ./warranty { Facts, Ledger }
 import ./shares { Money }
 
 // These are in order of market and month.
