@@ -151,6 +151,19 @@ test "nothing is issued on top of a settlement that was edited" with scenarios {
   })
 }
 
+test "every command refuses an earlier settlement that has a claim in two groups" with scenarios {
+  with_example(() => {
+    expect run_command("settle case").exit_code == 0
+    change_file("case/settlements/1.json", `"C2"`, `"C3"`)
+    for command in ["show case 1", "preview case", "settle case"] {
+      expect run_command(command)
+        == refused("settlement 1 doesn't add up, or doesn't follow from the ones before it")
+    }
+
+    expect read_file("case/settlements/2.json") is none
+  })
+}
+
 test "a settlement that's missing from the sequence isn't issued again" with scenarios {
   with_example(() => {
     write_file("case/settlements/2.json", "")

@@ -39,7 +39,7 @@ internal fn apportion(contract: Contract, claims: [Claim], samples: [ValidSample
 }
 
 fn check_claims(claims: [Claim]) {
-  if first_repeat(claims, each => each.id) is some(id) { fail Refusal.repeated_claim(id) }
+  if first_repeat(claims, each => each.id[..]) is some(id) { fail Refusal.repeated_claim(id) }
   if not shares.total_fits(claims, each => each.cost) { fail Refusal.costs_too_large }
 }
 
@@ -73,6 +73,19 @@ fn Batch.line(self, basis: Basis) -> Line {
   ids = @claims.map(each => each.id).sorted()
   Line { group: @group, cost, basis, portions: basis.share().split(cost), claims: ids }
 }
+
+internal fn repeats_a_claim(lines: [Line]) -> Bool {
+  claim result == not listed_ids(lines).all_distinct(id => id)
+
+  // The ids are borrowed, since copying them takes longer than reading the settlement did.
+  ids = lines.flat_map(line => line.claims.map(id => id[..]))
+  prove every line in lines { line.claims.map(id => id[..]) == line.claims }
+  prove ids == listed_ids(lines)
+
+  first_repeat(ids, id => id) is not none
+}
+
+pub spec fn listed_ids(lines: [Line]) -> [Name] { lines.flat_map(line => line.claims) }
 
 pub spec fn has_one_line_for_each(lines: [Line], claims: [Claim]) -> Bool {
   lines.all_distinct(line => line.group) and every each in claims {

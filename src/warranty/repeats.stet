@@ -3,6 +3,7 @@ internal fn first_repeat<T, K: Key + Copy>(items: [T], key: pure fn(T) -> K) -> 
   claim (result is none) == items.all_distinct(key)
 
   var seen = Set<K>()
+  seen.reserve(items.size)
   for at, item in items {
     invariant every other: K {
       seen.has(other) == any i in 0..at { key(items[i]) == other }

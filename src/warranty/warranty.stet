@@ -90,6 +90,9 @@ pub fn Ledger.record(edit self, settlement: Settlement) fails Refusal {
     }
   }
 
+  // No claim is in two groups, or twice in one.
+  claim if succeeds { costs.listed_ids(settlement.lines).all_distinct(id => id) }
+
   expected = @last_number + 1
   if settlement.number != expected { fail Refusal.out_of_sequence(expected, settlement.number) }
   if not are_consistent(settlement.lines) { fail Refusal.inconsistent_settlement(expected) }
@@ -109,6 +112,7 @@ fn check_market(contract: Contract, group: Group) {
 
 fn are_consistent(lines: [Line]) -> Bool {
   first_repeat(lines, line => line.group) is none
+    and not costs.repeats_a_claim(lines)
     and shares.total_fits(lines, line => line.cost)
     and lines.all(line => line.portions == line.basis.share().split(line.cost))
 }

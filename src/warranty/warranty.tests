@@ -114,3 +114,11 @@ test "an earlier settlement that doesn't add up is refused" {
   expect ledger.record(first) fails :inconsistent_settlement(1)
   expect ledger.last_number == 0
 }
+
+test "an earlier settlement that lists a claim twice, in two groups or in one, is refused" {
+  var ledger = Ledger.new(), first = ledger.settle(example_contract(), example_facts())
+  first.lines[0].claims = each(["C2"], ["C1", "C1"], ["C1", "C3", "C1"])
+
+  expect ledger.record(first) fails :inconsistent_settlement(1)
+  expect ledger.last_number == 0
+}
