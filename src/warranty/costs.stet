@@ -22,6 +22,7 @@ internal fn apportion(contract: Contract, claims: [Claim], samples: [ValidSample
   claim if succeeds {
     every line in result {
       line.settles(claims.filter(each => each.group == line.group))
+        and line.claims.size > 0
         and line.basis.follows(contract, samples, line.group)
     }
   }
@@ -48,7 +49,7 @@ data Batch { group: Group, claims: List<Claim> }
 
 fn batches(claims: [Claim]) -> List<Batch> {
   claim every batch in result {
-    batch.claims == claims.filter(each => each.group == batch.group)
+    batch.claims == claims.filter(each => each.group == batch.group) and batch.claims.size > 0
   }
 
   claim every each in claims {

@@ -32,6 +32,8 @@ internal fn notes_between(billed: Balances, owed: Balances) -> List<Note> {
     balance(billed, note.group) + note.change() == balance(owed, note.group)
   }
 
+  claim result.all_distinct(note => note.group)
+
   groups = Set.of(billed.keys() + owed.keys()).keys().sorted()
   var notes = List<Note>()
   for at, group in groups {
@@ -39,6 +41,9 @@ internal fn notes_between(billed: Balances, owed: Balances) -> List<Note> {
       net_change(notes, other)
         == if groups[..at].has(other) { balance(owed, other) - balance(billed, other) } else { 0 }
     }
+
+    invariant notes.all_distinct(note => note.group)
+    invariant every note in notes { groups[..at].has(note.group) }
 
     change = balance(owed, group) - balance(billed, group)
     if change == 0 { continue }

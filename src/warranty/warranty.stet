@@ -45,6 +45,11 @@ pub fn Ledger.settle(self, contract: Contract, facts: Facts) -> Settlement fails
 
   claim if succeeds { facts.claims.all_distinct(each => each.id) }
 
+  // Only a group that has claims gets a line.
+  claim if succeeds {
+    every line in result.lines { line.claims.size > 0 }
+  }
+
   // Each share is the one that the contract gives, going by the verdicts that stand.
   claim if succeeds {
     every line in result.lines {
@@ -64,6 +69,9 @@ pub fn Ledger.settle(self, contract: Contract, facts: Facts) -> Settlement fails
 
   // Nobody is charged twice.
   claim if succeeds { @is_squared_by(result) }
+
+  // No group gets two notes, so a debit is never offset by a credit.
+  claim if succeeds { result.notes.all_distinct(note => note.group) }
 
   for each in facts.claims { check_market(contract, each.group) }
   for sample in facts.samples { check_market(contract, sample.group) }
@@ -113,6 +121,7 @@ fn check_market(contract: Contract, group: Group) {
 fn are_consistent(lines: [Line]) -> Bool {
   first_repeat(lines, line => line.group) is none
     and not costs.repeats_a_claim(lines)
+    and lines.all(line => line.claims.size > 0)
     and shares.total_fits(lines, line => line.cost)
     and lines.all(line => line.portions == line.basis.share().split(line.cost))
 }

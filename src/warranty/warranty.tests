@@ -65,6 +65,15 @@ test "a claim that moves to another group is credited in the one that it left" {
   expect ledger.issue(facts) == ["credit DE 2026-01 600.00", "debit DE 2026-02 225.00"]
 }
 
+test "a group that has samples and no claims gets no line, but still counts in pools" {
+  var facts = example_facts()
+  facts.claims.truncate(1)
+  facts.samples[2].status = :thrown_out
+
+  lines = Ledger.new().settle(example_contract(), facts).lines
+  expect lines.map(line => "{line.group} {line.portions.supplier}") == ["DE 2026-01 450.00"]
+}
+
 test "a claim or a sample has to be from one of the contract's markets" {
   var facts = example_facts()
   if each(true, false) {
@@ -87,7 +96,16 @@ test "a settlement can't be recorded twice, or skipped" {
   )
 }
 
-type Damage = lost_note | wrong_kind | wrong_cost | wrong_portion | repeated_group | huge_total
+type Damage =
+  | lost_note
+  | wrong_kind
+  | wrong_cost
+  | wrong_portion
+  | repeated_group
+  | huge_total
+  | cost_without_claims
+  | empty_group
+  | offsetting_notes
 
 test "an earlier settlement that doesn't add up is refused" {
   var ledger = Ledger.new(), first = ledger.settle(example_contract(), example_facts())
@@ -96,6 +114,7 @@ test "an earlier settlement that doesn't add up is refused" {
     cost: 0,
     basis: :fallback(0),
     portions: shares.Portions { supplier: 0, carmaker: 0 },
+    claims: ["C3"],
   }
 
   match each(Damage.all) {
@@ -104,6 +123,12 @@ test "an earlier settlement that doesn't add up is refused" {
     :wrong_cost => first.lines[0].cost += 0.01
     :wrong_portion => first.lines[0].portions.carmaker += 0.01
     :repeated_group => first.lines.push(unbilled)
+    :cost_without_claims => first.lines[0].claims.clear()
+    :empty_group => first.lines.push(Line { ..unbilled, group: group("US 2026-01"), claims: [] })
+    :offsetting_notes => {
+      first.notes[1].amount += 5
+      first.notes.push(Note { ..first.notes[1], kind: :credit, amount: 5 })
+    }
     :huge_total => {
       cost = Money.units(Int.max_value())
       portions = shares.Portions { supplier: 0, carmaker: cost }
