@@ -17,6 +17,11 @@ pub data Line { group: Group, cost: Cost, basis: Basis, portions: Portions, clai
 
 // Returns a line for each group that has claims, in order of market and month.
 internal fn apportion(contract: Contract, claims: [Claim], samples: [ValidSample]) -> List<Line> {
+  claim if fails refusal { justify(refusal, contract, claims, samples) }
+  claim if succeeds {
+    every refusal: Refusal { not justify(refusal, contract, claims, samples) }
+  }
+
   claim if succeeds { claims.all_distinct(each => each.id) }
   claim if succeeds { has_one_line_for_each(result, claims) }
   claim if succeeds {
@@ -84,6 +89,23 @@ internal fn repeats_a_claim(lines: [Line]) -> Bool {
   prove ids == listed_ids(lines)
 
   first_repeat(ids, id => id) is not none
+}
+
+// Whether the refusal says something that's true of these claims.
+pub spec fn justify(
+  refusal: Refusal,
+  contract: Contract,
+  claims: [Claim],
+  samples: [ValidSample],
+) -> Bool {
+  match refusal {
+    :repeated_claim(id) => claims.count(each => each.id == id) > 1
+    :costs_too_large => claims.sum(each => each.cost.units) > Int.max_value()
+    :no_share(group) => claims.any(each => each.group == group)
+      and pooling.is_always_too_small(contract, samples, group)
+      and contract.fallback_percent is none
+    else => false
+  }
 }
 
 pub spec fn listed_ids(lines: [Line]) -> [Name] { lines.flat_map(line => line.claims) }

@@ -72,6 +72,10 @@ internal fn Pools.basis_for(self, group: Group) -> Basis? {
     none => is_always_too_small(@contract, @samples, group) and @contract.fallback_percent is none
   }
 
+  claim if is_always_too_small(@contract, @samples, group) and @contract.fallback_percent is none {
+    result is none
+  }
+
   // A small group never sets its own share: a pool that it uses has samples from other groups.
   claim if result is some(:pooled(_, tally)) { tally.valid > own_samples(@samples, group).size }
 

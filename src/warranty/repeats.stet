@@ -1,6 +1,10 @@
 // Returns the first key that an earlier item has too.
 internal fn first_repeat<T, K: Key + Copy>(items: [T], key: pure fn(T) -> K) -> K? {
   claim (result is none) == items.all_distinct(key)
+  claim if result is some(repeated) { items.count(item => key(item) == repeated) > 1 }
+  claim if result is none {
+    every other: K { items.count(item => key(item) == other) <= 1 }
+  }
 
   var seen = Set<K>()
   seen.reserve(items.size)

@@ -19,6 +19,10 @@ pub data ValidSample { group: Group, is_supplier_fault: Bool }
 
 internal fn find_valid(samples: [Sample], verdicts: [Verdict]) -> List<ValidSample> {
   claim if succeeds { result == valid_samples(samples, verdicts) }
+  claim if fails refusal { justify(refusal, samples, verdicts) }
+  claim if succeeds {
+    every refusal: Refusal { not justify(refusal, samples, verdicts) }
+  }
 
   check_parts(samples, verdicts)
   standing = standing_verdicts(verdicts)
@@ -31,6 +35,14 @@ internal fn find_valid(samples: [Sample], verdicts: [Verdict]) -> List<ValidSamp
 }
 
 fn check_parts(samples: [Sample], verdicts: [Verdict]) {
+  claim if fails refusal { justify(refusal, samples, verdicts) }
+  claim if succeeds {
+    every part: Name {
+      not justify(:repeated_sample(part), samples, verdicts)
+        and not justify(:verdict_without_sample(part), samples, verdicts)
+    }
+  }
+
   if first_repeat(samples, sample => sample.part) is some(part) {
     fail Refusal.repeated_sample(part)
   }
@@ -44,6 +56,16 @@ fn check_parts(samples: [Sample], verdicts: [Verdict]) {
 
 // Returns each part's latest verdict.
 fn standing_verdicts(verdicts: [Verdict]) -> Map<Name, Verdict> {
+  claim if fails refusal {
+    refusal is :repeated_verdict(part, revision) and are_tied(verdicts, part, revision)
+  }
+
+  claim if succeeds {
+    every part: Name {
+      every revision: Int { not are_tied(verdicts, part, revision) }
+    }
+  }
+
   claim if succeeds {
     every part: Name { result.has(part) == has_verdict(verdicts, part) }
   }
@@ -72,6 +94,17 @@ fn standing_verdicts(verdicts: [Verdict]) -> Map<Name, Verdict> {
   standing
 }
 
+// Whether the refusal says something that's true of these samples and verdicts.
+pub spec fn justify(refusal: Refusal, samples: [Sample], verdicts: [Verdict]) -> Bool {
+  match refusal {
+    :repeated_sample(part) => samples.count(sample => sample.part == part) > 1
+    :repeated_verdict(part, revision) => are_tied(verdicts, part, revision)
+    :verdict_without_sample(part) =>
+      has_verdict(verdicts, part) and not samples.any(sample => sample.part == part)
+    else => false
+  }
+}
+
 pub spec fn valid_samples(samples: [Sample], verdicts: [Verdict]) -> [ValidSample] {
   samples
     .filter(sample => sample.status is not :thrown_out and has_verdict(verdicts, sample.part))
@@ -79,6 +112,10 @@ pub spec fn valid_samples(samples: [Sample], verdicts: [Verdict]) -> [ValidSampl
       group: sample.group,
       is_supplier_fault: blames_supplier(verdicts, sample.part),
     })
+}
+
+spec fn are_tied(verdicts: [Verdict], part: Name, revision: Int) -> Bool {
+  verdicts.count(verdict => verdict.part == part and verdict.revision == revision) > 1
 }
 
 spec fn has_verdict(verdicts: [Verdict], part: Name) -> Bool {

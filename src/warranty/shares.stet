@@ -7,6 +7,8 @@ pub type Cost = Money where it >= 0
 
 // No cost is negative, so if the total fits in an amount, then so does the sum of any part.
 internal fn total_fits<T>(items: [T], cost: pure fn(T) -> Cost) -> Bool {
+  claim result == (items.sum(item => cost(item).units) <= Int.max_value())
+
   items.sum(item => i128(cost(item).units)) <= Int.max_value()
 }
 

@@ -33,6 +33,12 @@ pub fn Ledger.billed(self, group: Group) -> Cost { balance(@balances, group) }
 
 // Works out the next settlement. It's only a proposal until it's passed to `record`.
 pub fn Ledger.settle(self, contract: Contract, facts: Facts) -> Settlement fails Refusal {
+  // It's refused only for a reason that's true, and is never settled while there's such a reason.
+  claim if fails refusal { facts.justify(refusal, contract) }
+  claim if succeeds {
+    every refusal: Refusal { not facts.justify(refusal, contract) }
+  }
+
   claim if succeeds { result.number == @last_number + 1 }
 
   // Every claim belongs to exactly one group.
@@ -137,6 +143,20 @@ fn supplier_portions(lines: [Line]) -> Balances {
   }
 
   owed
+}
+
+// Whether what the refusal says is true of these facts.
+pub spec fn Facts.justify(self, refusal: Refusal, contract: Contract) -> Bool {
+  match refusal {
+    :unknown_market(market) => not contract.markets.has(market)
+      and (@claims.any(each => each.group.market == market)
+        or @samples.any(sample => sample.group.market == market))
+    :repeated_sample(_) | :repeated_verdict(_, _) | :verdict_without_sample(_) =>
+      sampling.justify(refusal, @samples, @verdicts)
+    :repeated_claim(_) | :costs_too_large | :no_share(_) =>
+      costs.justify(refusal, contract, @claims, sampling.valid_samples(@samples, @verdicts))
+    :out_of_sequence(_, _) | :inconsistent_settlement(_) => false
+  }
 }
 
 // Whether the settlement's notes bring every group's bill to what the supplier owes for it.
