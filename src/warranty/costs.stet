@@ -1,6 +1,8 @@
 // Puts the claims into their groups, and splits each group's costs.
 pub module
 
+part proofs/costs
+
 import ./contracts { Contract }
 import ./groups { Group, Name }
 import ./pooling { Basis, Pools }
@@ -25,6 +27,10 @@ internal fn apportion(contract: Contract, claims: [Claim], samples: [ValidSample
   claim if succeeds { claims.all_distinct(each => each.id) }
   claim if succeeds { has_one_line_for_each(result, claims) }
   claim if succeeds {
+    is_permutation(listed_ids(result), claims.map(each => each.id))
+  }
+
+  claim if succeeds {
     every line in result {
       line.settles(claims.filter(each => each.group == line.group))
         and line.claims.size > 0
@@ -39,9 +45,12 @@ internal fn apportion(contract: Contract, claims: [Claim], samples: [ValidSample
 
   check_claims(claims)
   pools = Pools.new(contract, samples)
-  batches(claims).map(batch => {
+  lines = batches(claims).map(batch => {
     batch.line(pools.basis_for(batch.group) else fail Refusal.no_share(batch.group))
   })
+
+  proof lists_each_claim_once(lines, claims)
+  lines
 }
 
 fn check_claims(claims: [Claim]) {

@@ -50,6 +50,9 @@ pub fn Ledger.settle(self, contract: Contract, facts: Facts) -> Settlement fails
   }
 
   claim if succeeds { facts.claims.all_distinct(each => each.id) }
+  claim if succeeds {
+    is_permutation(costs.listed_ids(result.lines), facts.claims.map(each => each.id))
+  }
 
   // Only a group that has claims gets a line.
   claim if succeeds {
