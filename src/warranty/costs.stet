@@ -25,6 +25,7 @@ internal fn apportion(contract: Contract, claims: [Claim], samples: [ValidSample
   }
 
   claim if succeeds { claims.all_distinct(each => each.id) }
+  claim if succeeds { are_sound(result) }
   claim if succeeds { has_one_line_for_each(result, claims) }
   claim if succeeds {
     is_permutation(listed_ids(result), claims.map(each => each.id))
@@ -45,15 +46,25 @@ internal fn apportion(contract: Contract, claims: [Claim], samples: [ValidSample
 
   check_claims(claims)
   pools = Pools.new(contract, samples)
-  lines = batches(claims).map(batch => {
+  grouped = batches(claims)
+  lines = grouped.map(batch => {
     batch.line(pools.basis_for(batch.group) else fail Refusal.no_share(batch.group))
   })
 
+  prove every batch in grouped { not pooling.has_no_share(contract, samples, batch.group) }
+  prove every each in claims { not pooling.has_no_share(contract, samples, each.group) }
+  prove lines.sum(line => line.cost) == grouped.sum(batch => batch.claims.sum(each => each.cost))
+  prove lines.sum(line => line.cost) == claims.sum(each => each.cost)
+  prove every line in lines { line.portions.supplier + line.portions.carmaker == line.cost }
   proof lists_each_claim_once(lines, claims)
   lines
 }
 
 fn check_claims(claims: [Claim]) {
+  claim if succeeds {
+    every id: Name { claims.count(each => each.id == id) <= 1 }
+  }
+
   if first_repeat(claims, each => each.id[..]) is some(id) { fail Refusal.repeated_claim(id) }
   if not shares.total_fits(claims, each => each.cost) { fail Refusal.costs_too_large }
 }
@@ -110,11 +121,19 @@ pub spec fn justify(
   match refusal {
     :repeated_claim(id) => claims.count(each => each.id == id) > 1
     :costs_too_large => claims.sum(each => each.cost.units) > Int.max_value()
-    :no_share(group) => claims.any(each => each.group == group)
-      and pooling.is_always_too_small(contract, samples, group)
-      and contract.fallback_percent is none
+    :no_share(group) =>
+      claims.any(each => each.group == group) and pooling.has_no_share(contract, samples, group)
     else => false
   }
+}
+
+// Whether no group or claim is listed twice, and each line has claims and splits its cost by its
+// basis.
+pub spec fn are_sound(lines: [Line]) -> Bool {
+  lines.all_distinct(line => line.group)
+    and listed_ids(lines).all_distinct(id => id)
+    and lines.sum(line => line.cost.units) <= Int.max_value()
+    and every line in lines { line.claims.size > 0 and line.is_split_by_basis() }
 }
 
 pub spec fn listed_ids(lines: [Line]) -> [Name] { lines.flat_map(line => line.claims) }
@@ -129,6 +148,10 @@ pub spec fn has_one_line_for_each(lines: [Line], claims: [Claim]) -> Bool {
 pub spec fn Line.settles(self, claims: [Claim]) -> Bool {
   is_permutation(@claims, claims.map(each => each.id))
     and @cost == claims.sum(each => each.cost)
-    and @portions.supplier + @portions.carmaker == @cost
+    and @is_split_by_basis()
+}
+
+pub spec fn Line.is_split_by_basis(self) -> Bool {
+  @portions.supplier + @portions.carmaker == @cost
     and @basis.share().rounds_to(@cost, @portions.supplier)
 }

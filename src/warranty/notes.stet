@@ -1,6 +1,8 @@
 // The debit and credit notes that take the supplier from what it was billed to what it owes.
 pub module
 
+part proofs/notes
+
 import ./groups { Group }
 import ./shares { Cost, Money }
 
@@ -32,7 +34,7 @@ internal fn notes_between(billed: Balances, owed: Balances) -> List<Note> {
     balance(billed, note.group) + note.change() == balance(owed, note.group)
   }
 
-  claim result.all_distinct(note => note.group)
+  claim are_in_order(result)
 
   groups = Set.of(billed.keys() + owed.keys()).keys().sorted()
   var notes = List<Note>()
@@ -42,7 +44,7 @@ internal fn notes_between(billed: Balances, owed: Balances) -> List<Note> {
         == if groups[..at].has(other) { balance(owed, other) - balance(billed, other) } else { 0 }
     }
 
-    invariant notes.all_distinct(note => note.group)
+    invariant are_in_order(notes)
     invariant every note in notes { groups[..at].has(note.group) }
 
     change = balance(owed, group) - balance(billed, group)
@@ -62,4 +64,11 @@ pub spec fn net_change(notes: [Note], group: Group) -> Money {
   notes
     .filter(note => note.group == group)
     .sum(note => if note.kind is :debit { note.amount } else { -note.amount })
+}
+
+// Whether the notes are in order of market and month, with no group twice.
+pub spec fn are_in_order(notes: [Note]) -> Bool {
+  every j in 0..notes.size {
+    every i in 0..j { notes[i].group < notes[j].group }
+  }
 }

@@ -67,23 +67,24 @@ internal fn Pools.new(contract: Contract, take samples: List<ValidSample>) -> Po
 
 // Returns none if the contract gives this group no share.
 internal fn Pools.basis_for(self, group: Group) -> Basis? {
-  claim match result {
-    some(basis) => basis.follows(@contract, @samples, group)
-    none => is_always_too_small(@contract, @samples, group) and @contract.fallback_percent is none
-  }
-
-  claim if is_always_too_small(@contract, @samples, group) and @contract.fallback_percent is none {
-    result is none
-  }
+  claim (result is none) == has_no_share(@contract, @samples, group)
+  claim if result is some(basis) { basis.follows(@contract, @samples, group) }
 
   // A small group never sets its own share: a pool that it uses has samples from other groups.
   claim if result is some(:pooled(_, tally)) { tally.valid > own_samples(@samples, group).size }
 
   own = @own.tally(@contract, group)
+  prove pool_samples(@contract, unpooled, @samples, group) == own_samples(@samples, group)
+  prove own.counts(own_samples(@samples, group))
   if own.valid >= @contract.min_samples { return :own(own) }
 
-  for level in @wider {
+  for at, level in @wider {
+    invariant every i in 0..at {
+      pool_samples(@contract, @contract.pooling[i], @samples, group).size < @contract.min_samples
+    }
+
     pooled = level.tally(@contract, group)
+    prove pooled.counts(pool_samples(@contract, level.step, @samples, group))
     if pooled.valid >= @contract.min_samples { return :pooled(level.step, pooled) }
   }
 
@@ -137,6 +138,11 @@ pub spec fn Basis.follows(self, contract: Contract, samples: [ValidSample], grou
     :fallback(percent) =>
       is_always_too_small(contract, samples, group) and percent == contract.fallback_percent
   }
+}
+
+pub spec fn has_no_share(contract: Contract, samples: [ValidSample], group: Group) -> Bool {
+  opaque
+  is_always_too_small(contract, samples, group) and contract.fallback_percent is none
 }
 
 pub spec fn is_always_too_small(contract: Contract, samples: [ValidSample], group: Group) -> Bool {

@@ -82,6 +82,9 @@ pub fn Ledger.settle(self, contract: Contract, facts: Facts) -> Settlement fails
   // No group gets two notes, so a debit is never offset by a credit.
   claim if succeeds { result.notes.all_distinct(note => note.group) }
 
+  // `record` accepts it. One that was issued and then refused would block all later settlements.
+  claim if succeeds { @accepts(result) }
+
   for each in facts.claims { check_market(contract, each.group) }
   for sample in facts.samples { check_market(contract, sample.group) }
 
@@ -96,6 +99,17 @@ pub fn Ledger.settle(self, contract: Contract, facts: Facts) -> Settlement fails
 
 // Adds a settlement that was issued. They have to be recorded in order, starting with the first.
 pub fn Ledger.record(edit self, settlement: Settlement) fails Refusal {
+  claim succeeds == (old self).accepts(settlement)
+  claim if fails refusal {
+    if settlement.number == @last_number + 1 {
+      refusal == :inconsistent_settlement(settlement.number)
+    } else {
+      refusal is :out_of_sequence(next, found)
+        and next == @last_number + 1
+        and found == settlement.number
+    }
+  }
+
   claim if fails { identical(self, old self) }
   claim if succeeds {
     @last_number == settlement.number and @last_number == old @last_number + 1
@@ -107,17 +121,19 @@ pub fn Ledger.record(edit self, settlement: Settlement) fails Refusal {
     }
   }
 
-  // No claim is in two groups, or twice in one.
-  claim if succeeds { costs.listed_ids(settlement.lines).all_distinct(id => id) }
-
   expected = @last_number + 1
   if settlement.number != expected { fail Refusal.out_of_sequence(expected, settlement.number) }
   if not are_consistent(settlement.lines) { fail Refusal.inconsistent_settlement(expected) }
 
   owed = supplier_portions(settlement.lines)
-  if settlement.notes != notes_between(@balances, owed) {
-    fail Refusal.inconsistent_settlement(expected)
+  due = notes_between(@balances, owed)
+  prove if notes.are_in_order(settlement.notes) and @is_squared_by(settlement) {
+    settlement.notes == due
+  } by {
+    notes.changes_decide_the_notes(settlement.notes, due)
   }
+
+  if settlement.notes != due { fail Refusal.inconsistent_settlement(expected) }
 
   self = Ledger { last_number: expected, balances: owed }
 }
@@ -128,6 +144,8 @@ fn check_market(contract: Contract, group: Group) {
 }
 
 fn are_consistent(lines: [Line]) -> Bool {
+  claim result == costs.are_sound(lines)
+
   first_repeat(lines, line => line.group) is none
     and not costs.repeats_a_claim(lines)
     and lines.all(line => line.claims.size > 0)
@@ -160,6 +178,14 @@ pub spec fn Facts.justify(self, refusal: Refusal, contract: Contract) -> Bool {
       costs.justify(refusal, contract, @claims, sampling.valid_samples(@samples, @verdicts))
     :out_of_sequence(_, _) | :inconsistent_settlement(_) => false
   }
+}
+
+// Whether the settlement can come next, as far as that can be told without its facts or contract.
+pub spec fn Ledger.accepts(self, settlement: Settlement) -> Bool {
+  settlement.number == @last_number + 1
+    and costs.are_sound(settlement.lines)
+    and notes.are_in_order(settlement.notes)
+    and @is_squared_by(settlement)
 }
 
 // Whether the settlement's notes bring every group's bill to what the supplier owes for it.

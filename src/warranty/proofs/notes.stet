@@ -1,0 +1,26 @@
+part of notes
+
+// Only one list of notes makes a given change to every group's bill.
+internal proof fn changes_decide_the_notes(a: [Note], b: [Note]) {
+  require are_in_order(a), are_in_order(b)
+  require every group: Group { net_change(a, group) == net_change(b, group) }
+  claim a == b
+
+  prove every note in a + b { a.has(note) and b.has(note) } by {
+    has_note_for_change(a, note)
+    has_note_for_change(b, note)
+  }
+
+  same_members_sorted(a, b, (earlier, later) => earlier.group < later.group)
+}
+
+proof fn has_note_for_change(notes: [Note], note: Note) {
+  require are_in_order(notes)
+  claim notes.has(note) == (net_change(notes, note.group) == note.change())
+
+  if notes.last() is some(last) {
+    earlier = notes[..notes.size - 1]
+    has_note_for_change(earlier, note)
+    filter_none(earlier, each => each.group == last.group)
+  }
+}
