@@ -70,9 +70,11 @@ fn check_claims(claims: [Claim]) {
 }
 
 // All the claims of one group.
-data Batch { group: Group, claims: List<Claim> }
+type Batch { group: Group, claims: List<Claim> }
+  claim @claims.sum(each => each.cost.units) <= Int.max_value()
 
 fn batches(claims: [Claim]) -> List<Batch> {
+  proved require claims.sum(each => each.cost.units) <= Int.max_value()
   claim every batch in result {
     batch.claims == claims.filter(each => each.group == batch.group) and batch.claims.size > 0
   }
@@ -86,6 +88,11 @@ fn batches(claims: [Claim]) -> List<Batch> {
 
   by_group = claims.group_by(each => each.group)
   proof sum_by_groups(claims, each => each.group, by_group, each => each.cost.units)
+  prove every group, members in by_group {
+    members.sum(each => each.cost.units) <= Int.max_value()
+  } by {
+    a_group_costs_no_more_than_all(claims, group)
+  }
 
   var found = by_group.map((group, members) => Batch { group, claims: members })
   found.sort_by(batch => batch.group)

@@ -85,13 +85,17 @@ pub fn Ledger.settle(self, contract: Contract, facts: Facts) -> Settlement fails
   // `record` accepts it. One that was issued and then refused would block all later settlements.
   claim if succeeds { @accepts(result) }
 
+  // The claims above are about calls that end with a settlement or a refusal, which they all do.
+  claim never panics except [Ledger.next_number]
+  claim terminates
+
   for each in facts.claims { check_market(contract, each.group) }
   for sample in facts.samples { check_market(contract, sample.group) }
 
   valid = sampling.find_valid(facts.samples, facts.verdicts)
   lines = costs.apportion(contract, facts.claims, valid)
   Settlement {
-    number: @last_number + 1,
+    number: @next_number(),
     notes: notes_between(@balances, supplier_portions(lines)),
     lines,
   }
@@ -121,7 +125,10 @@ pub fn Ledger.record(edit self, settlement: Settlement) fails Refusal {
     }
   }
 
-  expected = @last_number + 1
+  claim never panics except [Ledger.next_number]
+  claim terminates
+
+  expected = @next_number()
   if settlement.number != expected { fail Refusal.out_of_sequence(expected, settlement.number) }
   if not are_consistent(settlement.lines) { fail Refusal.inconsistent_settlement(expected) }
 
@@ -137,6 +144,9 @@ pub fn Ledger.record(edit self, settlement: Settlement) fails Refusal {
 
   self = Ledger { last_number: expected, balances: owed }
 }
+
+// This only overflows once 2^63 - 1 settlements have been recorded.
+fn Ledger.next_number(self) -> Int { @last_number + 1 }
 
 // A mistyped market would otherwise become a group of its own.
 fn check_market(contract: Contract, group: Group) {
@@ -154,12 +164,14 @@ fn are_consistent(lines: [Line]) -> Bool {
 }
 
 fn supplier_portions(lines: [Line]) -> Balances {
+  proved require lines.all_distinct(line => line.group)
   claim every group: Group { balance(result, group) == supplier_owes(lines, group) }
 
   var owed: Balances = Map()
   for at, line in lines {
     invariant every group: Group { balance(owed, group) == supplier_owes(lines[..at], group) }
 
+    proof filter_none(lines[..at], earlier => earlier.group == line.group)
     owed.get_or_insert(line.group, 0) += line.portions.supplier
   }
 

@@ -37,3 +37,8 @@ proof fn other_groups_keep_their_claims(claims: [Claim], removed: Group, kept: G
   claim claims.filter(each => each.group != removed).filter(each => each.group == kept)
     == claims.filter(each => each.group == kept)
 }
+
+proof fn a_group_costs_no_more_than_all(claims: [Claim], group: Group) {
+  claim claims.filter(each => each.group == group).sum(each => each.cost.units)
+    <= claims.sum(each => each.cost.units)
+}
