@@ -27,7 +27,7 @@ pub fn read(folder: Path, last: Int) -> History {
   var history = History { ledger: Ledger.new(), latest: none }
   for number in 1..=last {
     source = io.read(path_of(folder, number))
-    settlement = json.decode_saved<Settlement>(source) catch e {
+    settlement = decode(source) catch e {
       fail InvalidFile { file: "settlements/{number}.json", problem: "{e}" }
     }
 
@@ -39,10 +39,16 @@ pub fn read(folder: Path, last: Int) -> History {
 }
 
 pub fn add(folder: Path, settlement: Settlement) {
+  claim before io.save_new(path, contents, _) {
+    path == path_of(folder, settlement.number) and contents == encode(settlement).bytes
+  }
+
+  claim if succeeds { io.save_new returned _ }
+
   io.make_folders("{folder}/settlements")
   io.save_new(
     path_of(folder, settlement.number),
-    json.pretty(json.encode(settlement)) + "\n",
+    encode(settlement),
   ) catch io.Error { reason: :exists, .. } {
     fail AlreadyIssued { number: settlement.number }
   }
@@ -52,3 +58,12 @@ pub fn add(folder: Path, settlement: Settlement) {
 pub fn sync(folder: Path) { io.sync("{folder}/settlements") }
 
 fn path_of(folder: Path, number: Int) -> Path { "{folder}/settlements/{number}.json" }
+
+fn encode(settlement: Settlement) -> Text {
+  // A file that didn't read back as it was written would block its case for good.
+  claim decode(result) == settlement
+
+  json.pretty(json.encode(settlement)) + "\n"
+}
+
+fn decode(source: [u8]) -> Settlement { json.decode_saved<Settlement>(source) }

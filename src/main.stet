@@ -10,6 +10,13 @@ import ./warranty/warranty { Ledger, Settlement }
 // A settlement that has been issued is never changed or replaced.
 claim never uses files except [files.read, io.make_folders, io.save_new, io.sync]
 
+// A settlement is only saved if it can be recorded after the ones that were read.
+claim never uses io.save_new except [archive.add]
+
+claim before archive.add(folder, issued) {
+  last archive.read(from, _) returned history and from == folder and history.ledger.accepts(issued)
+}
+
 // Settles warranty costs between a carmaker and its supplier.
 type Command =
   | preview(folder: cli.File)               // print the next settlement without issuing it

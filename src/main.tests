@@ -131,6 +131,18 @@ test "an appeal is settled once, and earlier settlements stay as they were" with
   })
 }
 
+// An earlier build issued this. Users have such files, so don't write it again to pass the test.
+const first_settlement: [u8] = embed "golden/1.json"
+
+test "a settlement that an earlier build issued is still accepted" with scenarios {
+  with_example(() => {
+    write_file("case/settlements/1.json", first_settlement)
+    expect run_command("show case 1") == CommandResult { stdout: "Settlement 1\n\n{first_report}" }
+    expect run_command("settle case")
+      == CommandResult { stdout: "Nothing has changed since settlement 1.\n" }
+  })
+}
+
 test "a change that moves no money is still put on record" with scenarios {
   with_example(() => {
     expect run_command("settle case").exit_code == 0
