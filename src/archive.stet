@@ -3,6 +3,7 @@
 import io
 import json
 import ./inputs { InvalidFile }
+import ./warranty/costs
 import ./warranty/warranty { Ledger, Settlement }
 
 pub data History { ledger: Ledger, latest: Settlement? }
@@ -24,8 +25,18 @@ pub fn last_number(folder: Path) -> Int {
 // Reads and checks the settlements up to `last`. Only the latest is kept, since each lists every
 // claim.
 pub fn read(folder: Path, last: Int) -> History {
+  claim if succeeds { result.ledger.last_number == max(last, 0) }
+  claim if succeeds and result.latest is some(latest) {
+    result.ledger.has_billed(latest.lines) and costs.are_sound(latest.lines)
+  }
+
   var history = History { ledger: Ledger.new(), latest: none }
   for number in 1..=last {
+    invariant history.ledger.last_number == number - 1
+    invariant if history.latest is some(latest) {
+      history.ledger.has_billed(latest.lines) and costs.are_sound(latest.lines)
+    }
+
     source = io.read(path_of(folder, number))
     settlement = decode(source) catch e {
       fail InvalidFile { file: "settlements/{number}.json", problem: "{e}" }

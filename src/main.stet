@@ -27,8 +27,6 @@ type Number = Int where it >= 1
 
 Command is cli.Cli
 
-// The ledger is read before the facts, so that a slow run can't follow another's settlement with
-// older facts.
 fn next_settlement(folder: Path, ledger: Ledger) -> Settlement {
   ledger.settle(inputs.read_contract(folder), inputs.read_facts(folder))
 }
@@ -42,6 +40,18 @@ fn preview(folder: Path) -> Text {
 }
 
 fn settle(folder: Path) -> Text {
+  // It issues just what the library worked out, and only skips a settlement that has no notes.
+  claim before archive.add(_, issued) { last Ledger.settle returned settled and settled == issued }
+  claim if succeeds {
+    archive.add returned _ or (last Ledger.settle returned settled and settled.notes.is_empty())
+  }
+
+  // The ledger is read before the facts, so that a slow run can't follow another's settlement with
+  // older facts.
+  claim before archive.read(_, _) {
+    not inputs.read_contract called and not inputs.read_facts called
+  }
+
   history = archive.read(folder, archive.last_number(folder))
   next = next_settlement(folder, history.ledger)
   if history.latest is some(latest) and latest.lines == next.lines {

@@ -78,6 +78,7 @@ pub fn Ledger.settle(self, contract: Contract, facts: Facts) -> Settlement fails
 
   // Nobody is charged twice.
   claim if succeeds { @is_squared_by(result) }
+  claim if succeeds and @has_billed(result.lines) { result.notes.is_empty() }
 
   // No group gets two notes, so a debit is never offset by a credit.
   claim if succeeds { result.notes.all_distinct(note => note.group) }
@@ -124,6 +125,8 @@ pub fn Ledger.record(edit self, settlement: Settlement) fails Refusal {
       @billed(group) == (old self).billed(group) + net_change(settlement.notes, group)
     }
   }
+
+  claim if succeeds { @has_billed(settlement.lines) }
 
   claim never panics except [Ledger.next_number]
   claim terminates
@@ -205,6 +208,11 @@ pub spec fn Ledger.is_squared_by(self, settlement: Settlement) -> Bool {
   every group: Group {
     @billed(group) + net_change(settlement.notes, group) == supplier_owes(settlement.lines, group)
   }
+}
+
+// Whether every group's bill is already what these lines say that the supplier owes.
+pub spec fn Ledger.has_billed(self, lines: [Line]) -> Bool {
+  every group: Group { @billed(group) == supplier_owes(lines, group) }
 }
 
 spec fn supplier_owes(lines: [Line], group: Group) -> Money {
