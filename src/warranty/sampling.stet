@@ -94,6 +94,28 @@ fn standing_verdicts(verdicts: [Verdict]) -> Map<Name, Verdict> {
   standing
 }
 
+// An appeal decides whose fault its part is, whatever was found before, and affects no other part.
+pub proof fn an_appeal_has_the_last_word(earlier: [Verdict], appeal: Verdict, other: Name) {
+  require every verdict in earlier {
+    verdict.part != appeal.part or verdict.revision < appeal.revision
+  }
+
+  require other != appeal.part
+  claim blames_supplier(earlier + [appeal], appeal.part) == (appeal.finding is :supplier)
+  claim blames_supplier(earlier + [appeal], other) == blames_supplier(earlier, other)
+}
+
+// A sample that was thrown out might as well never have come back, whatever its verdicts are.
+pub proof fn a_thrown_out_sample_has_no_say(
+  above: [Sample],
+  sample: Sample,
+  below: [Sample],
+  verdicts: [Verdict],
+) {
+  require sample.status is :thrown_out
+  claim valid_samples(above + [sample] + below, verdicts) == valid_samples(above + below, verdicts)
+}
+
 // Whether the refusal says something that's true of these samples and verdicts.
 pub spec fn justify(refusal: Refusal, samples: [Sample], verdicts: [Verdict]) -> Bool {
   match refusal {

@@ -70,6 +70,13 @@ pub fn Ledger.settle(self, contract: Contract, facts: Facts) -> Settlement fails
     }
   }
 
+  // Whatever the pooling steps are, nobody is billed on fewer samples than the contract asks for.
+  claim if succeeds {
+    every line in result.lines {
+      if line.basis is :own(tally) | :pooled(_, tally) { tally.valid >= contract.min_samples }
+    }
+  }
+
   // No cent is lost or made up.
   claim if succeeds {
     result.lines.sum(line => line.portions.supplier + line.portions.carmaker)
