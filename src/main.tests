@@ -72,6 +72,26 @@ test "a mistake in the facts is refused" with scenarios {
   })
 }
 
+test "a refusal names the part or the group that's at fault" with scenarios {
+  with_example(() => {
+    expect preview_changed("samples.csv", "P2", "P1") == refused("part P1 is sampled twice")
+    expect preview_changed("verdicts.csv", "P2", "P9")
+      == refused("part P9 has a verdict, but isn't among the samples")
+    expect preview_changed("contract.json", "40", "null") == refused(
+      `"US 2026-03" has too few valid samples in every pool, and the contract has no fallback_percent`
+    )
+  })
+}
+
+test "columns are found by name, and extra ones are ignored" with scenarios {
+  with_example(() => {
+    claims = read_file("case/claims.csv") else panic("the file should exist")
+    rows = claims.lines().map(row => "dealer, {row.split(',').list().reversed().join(" , ")}\r\n")
+    write_file("case/claims.csv", rows.join(""))
+    expect run_command("settle case") == CommandResult { stdout: "Settlement 1\n\n{first_report}" }
+  })
+}
+
 test "a mistake in the contract is refused" with scenarios {
   with_example(() => {
     expect preview_changed("contract.json", ": 3", ": 0")
@@ -143,6 +163,56 @@ test "a settlement that an earlier build issued is still accepted" with scenario
   })
 }
 
+// Settles the case, and returns the report's first and last lines.
+fn settle_in_brief() -> Text {
+  outcome = run_command("settle case")
+  expect outcome.exit_code == 0
+  lines = outcome.stdout.lines()
+  "{lines[0]}: {lines[lines.size - 1]}"
+}
+
+test "the report nets one group's debit against another's credit" with scenarios {
+  with_example(() => {
+    expect run_command("settle case").exit_code == 0
+    change_file("case/claims.csv", "C1,DE,2026-01", "C1,DE,2026-02")
+    expect run_command("settle case").stdout.ends_with("""
+      DE 2026-01  credit  333.33
+      DE 2026-02  debit   125.00
+
+      The supplier gets back 208.33.
+
+      """)
+  })
+}
+
+test "the largest total is debited and credited, and a cent more is refused" with scenarios {
+  with_example(() => {
+    largest = "92233720368547758.07"
+    change_file("case/contract.json", "40", "100")
+    write_file("case/claims.csv", "id,market,month,cost\nC1,US,9999-12,{largest}\n")
+    expect preview_changed("claims.csv", "C1", "C2,DE,2026-01,0.01\nC1")
+      == refused("the claim costs add up to more than an amount can hold")
+    expect settle_in_brief() == "Settlement 1: The supplier pays {largest}."
+
+    change_file("case/claims.csv", "9999-12", "0000-01")
+    expect settle_in_brief() == "Settlement 2: The supplier pays 0.00."
+
+    write_file("case/claims.csv", "id,market,month,cost\n")
+    expect settle_in_brief() == "Settlement 3: The supplier gets back {largest}."
+  })
+}
+
+test "settlement 10 counts as later than 9, and other files are ignored" with scenarios {
+  with_example(() => {
+    write_file("case/settlements/20.json.bak", "")
+    write_file("case/settlements/draft.json", "")
+    for number in 1..=11 {
+      write_file("case/claims.csv", "id,market,month,cost\nC1,US,2026-03,{number * 10}.00\n")
+      expect settle_in_brief() == "Settlement {number}: The supplier pays 4.00."
+    }
+  })
+}
+
 test "a change that moves no money is still put on record" with scenarios {
   with_example(() => {
     expect run_command("settle case").exit_code == 0
@@ -181,6 +251,19 @@ test "a settlement that's missing from the sequence isn't issued again" with sce
     write_file("case/settlements/2.json", "")
     expect run_command("settle case")
       == refused(`"case/settlements/1.json": no such file or folder`)
+  })
+}
+
+test "nothing is issued on top of a settlement that was copied or cut short" with scenarios {
+  with_example(() => {
+    settle_and_appeal()
+    write_file("case/settlements/2.json", first_settlement)
+    expect run_command("settle case") == refused("expected settlement 2, but found settlement 1")
+
+    write_file("case/settlements/2.json", first_settlement[..100])
+    expect run_command("settle case")
+      == refused("settlements/2.json: must be JSON, but ends too soon")
+    expect read_file("case/settlements/3.json") is none
   })
 }
 
