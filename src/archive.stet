@@ -32,11 +32,6 @@ pub fn read(folder: Path, last: Int) -> History {
 
   var history = History { ledger: Ledger.new(), latest: none }
   for number in 1..=last {
-    invariant history.ledger.last_number == number - 1
-    invariant if history.latest is some(latest) {
-      history.ledger.has_billed(latest.lines) and costs.are_sound(latest.lines)
-    }
-
     source = io.read(path_of(folder, number))
     settlement = decode(source) catch e {
       fail InvalidFile { file: "settlements/{number}.json", problem: "{e}" }

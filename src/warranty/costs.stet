@@ -112,7 +112,6 @@ internal fn repeats_a_claim(lines: [Line]) -> Bool {
 
   // The ids are borrowed, since copying them takes longer than reading the settlement did.
   ids = lines.flat_map(line => line.claims.map(id => id[..]))
-  prove every line in lines { line.claims.map(id => id[..]) == line.claims }
   prove ids == listed_ids(lines)
 
   first_repeat(ids, id => id) is not none

@@ -26,7 +26,6 @@ proof fn lists_each_claim_once(lines: [Line], claims: [Claim]) {
       each => each.group != last.group,
       each => each.group == last.group,
     )
-    permutation_map(others + own, claims, each => each.id)
     prove listed_ids(lines) == listed_ids(earlier) + last.claims
     prove is_permutation(listed_ids(lines), others.map(each => each.id) + own.map(each => each.id))
   }

@@ -6,6 +6,7 @@ internal proof fn changes_decide_the_notes(a: [Note], b: [Note]) {
   require every group: Group { net_change(a, group) == net_change(b, group) }
   claim a == b
 
+  // The two lists have the same notes, and there's only one way to put those in order.
   prove every note in a + b { a.has(note) and b.has(note) } by {
     has_note_for_change(a, note)
     has_note_for_change(b, note)
