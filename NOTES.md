@@ -5,6 +5,7 @@
 2. **What if the contract's last pool is still too small?** The group takes the contract's fallback percentage. If the contract has none, the whole settlement is refused, since any share would be made up.
 3. **Who pays for "no fault found"?** The carmaker. The part is a valid sample that wasn't found to be the supplier's fault.
 4. **Where is money rounded?** Once for each group, to the nearest cent, and the supplier pays an exact half cent. Portions aren't worked out for single claims.
+5. **How far must an earlier settlement be checked?** Taken as against itself and the ones before it. It doesn't keep its facts or its contract, so a claim that's missing from it, or a share from too few samples, can't be told. Noticing those would take a change to what's saved.
 
 ## Rules that must always hold
 1. Every claim belongs to exactly one group in each settlement.
@@ -13,6 +14,8 @@
 4. An overturned verdict or a sample that was thrown out has no say in any share.
 5. Nobody is charged twice: over all settlements, a group's debit notes less its credit notes come to just what the supplier owes for it now.
 6. A settlement that has been issued is never changed or replaced.
+7. A settlement has a line only for a group that has claims, and at most one note for each group.
+8. A settlement is only refused for a reason that's true, and one that's made can always be recorded next.
 
 ## Other rules
 - A sample that awaits its verdict isn't valid yet. One that's thrown out stays out, whatever verdicts follow, until its status is changed back.
@@ -22,4 +25,5 @@
 - A group that has samples and no claims gets no line, but its samples count in pools.
 - Today's contract applies to all claims, so changing it resettles the old ones too.
 - A change to a group's claims or share that moves no money is still issued, as a settlement with no notes.
+- An earlier settlement that fails its checks stops `preview` and `settle`, and `show` of that one or a later one, until its file is restored.
 - If two runs try to issue the same settlement, one of them is refused.

@@ -51,7 +51,7 @@ A pooling step has an `area` (`market`, `region` or `all_markets`) and a calenda
 
 The exit code is 1 if input is refused or a file can't be read or saved, 2 for a wrong command line, and 3 if the report couldn't be printed. It's safe to run `settle` again after a failure, since it issues nothing if nothing has changed. Keep all of settlements/: an older file that's missing is noticed, but if the newest is deleted, its notes are issued again.
 
-A million claims take about a second and 400 MB.
+A million claims take about a second and 400 MB, and each earlier settlement of that size adds about a tenth of a second.
 
 ## The library
 
@@ -87,18 +87,34 @@ fn main() {
 ## What's proved, and what's only tested
 
 Proved, for every settlement that `Ledger.settle` returns:
-- Every claim is listed once, in its own group, and no group appears twice.
+- Every claim is listed once, in its own group. Each group that has claims gets one line, and no other group gets any.
 - A group sets its own share only if it has enough valid samples. Otherwise it takes the first of the contract's pools that has enough, and the fallback only if none has.
 - Only samples that have a verdict and weren't thrown out are counted, each by its latest verdict.
 - The two portions add up to the claim costs exactly, in each group and in total. The supplier's is its share of the group's cost, to the nearest cent.
-- A group's notes, with those of the settlements that were recorded before, come to just what the supplier owes for it now.
+- A group gets at most one note, so never both a debit and a credit. With the notes that were recorded before, that comes to just what the supplier owes for it now.
+- `Ledger.record` accepts it, if that ledger has recorded nothing since.
+
+Proved about refusals:
+- `Ledger.settle` refuses just when a claim or a part is listed twice, a part has two verdicts with one revision, a verdict has no sample, a market isn't in the contract, the costs' total is too large, or a group with claims has no share. The reason that it gives is true, down to the claim, part, market or group that it names.
+- `Ledger.record` accepts a settlement just when it passes the checks below. Otherwise it says whether the number or the contents are wrong, and leaves the ledger as it was.
+- Both calls always end, and neither panics short of 2^63 - 1 settlements. The proofs don't cover running out of memory.
+
+Proved about the command:
+- `settle` saves just what `Ledger.settle` returned, and only if it can be recorded after the settlements that were read. The JSON that it writes reads back as the same settlement.
+- If `settle` succeeds without issuing anything, the settlement that it worked out had no notes.
 
 The compiler also checks that the command has no way to replace or remove a file, and that `preview` writes none.
 
-Only tested:
-- Which inputs are refused, and that the rest are settled. Generated histories of claims and appeals are compared with a separate, slow model.
-- That the order of the rows makes no difference.
-- Reading the files, saving a settlement and reading it back, and the printed report.
-- That a kill, a power loss or two runs at once never issue half a settlement, or the same one twice.
+Checked on every run, for each earlier settlement that's read:
+- It has the next number.
+- No claim or group is listed twice, and every line has claims.
+- Each line's portions follow from its cost and its share, and the costs' total isn't too large.
+- Its notes are in order, with no group twice, and follow from its portions and from the settlements before it.
 
-Checked on every run: the earlier settlements are numbered without a gap, and each one's notes follow from its shares and from those before it.
+A settlement doesn't keep the facts or the contract that it was made from, so **an edit that passes these checks isn't noticed.** Examples are a claim's id that's changed to an unused one, dropped from a line that has others, or moved to another group, and a pooled share that's relabeled as the group's own.
+
+Only tested:
+- Reading the contract and the CSV files, handing them to the library, and finding and reading the files in settlements/, including one from an earlier build.
+- The printed report, the wording of refusals, and the exit codes.
+- That the order of the rows makes no difference to a settlement. Generated histories of claims and appeals are also compared with a separate, slow model.
+- That a kill, a power loss or two runs at once never issue half a settlement, or the same one twice.
