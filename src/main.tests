@@ -72,6 +72,13 @@ test "a mistake in the facts is refused" with scenarios {
   })
 }
 
+test "a cost with a point between its thousands isn't taken for a small one" with scenarios {
+  with_example(() => {
+    expect preview_changed("claims.csv", "1000.00", "1.000")
+      == refused("claims.csv: cost: must be a number with at most 2 decimal places, on line 6")
+  })
+}
+
 test "a refusal names the part or the group that's at fault" with scenarios {
   with_example(() => {
     expect preview_changed("samples.csv", "P2", "P1") == refused("part P1 is sampled twice")
