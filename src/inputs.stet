@@ -10,7 +10,7 @@ import ./warranty/costs { Claim }
 import ./warranty/groups { Group, Name }
 import ./warranty/sampling { Finding, Revision, Sample, Status, Verdict }
 import ./warranty/warranty { Facts }
-import ./warranty/shares { Cost }
+import ./warranty/shares { Money }
 
 pub data InvalidFile { file: Text, problem: Text }
 
@@ -18,7 +18,28 @@ pub InvalidFile is Shown {
   fn text(self) -> LogLine { system.unquoted_line("{@file}: {@problem}") }
 }
 
-data ClaimRow is csv.Csv { id: Name, market: Name, month: time.YearMonth, cost: Cost }
+// Money's own reader drops extra zeros, so it takes 1.500 for 1.50 where 1500 may have been meant.
+data MoneyCell { amount: Money }
+
+MoneyCell is Shown {
+  fn text(self) -> Text { "{@amount}" }
+}
+
+MoneyCell is FromText {
+  misfit = "must be a number with at most 2 decimal places"
+
+  fn read(text: Str) -> MoneyCell? {
+    has_exponent = text.has('e') or text.has('E')
+    if has_exponent or decimal_places(text) > 2 { return none }
+    MoneyCell { amount: try Money.read(text) }
+  }
+}
+
+fn decimal_places(number: Str) -> Int { number.cut('.').1?.size else 0 }
+
+type CostCell = MoneyCell where it.amount >= 0, "must be at least 0"
+
+data ClaimRow is csv.Csv { id: Name, market: Name, month: time.YearMonth, cost: CostCell }
 data SampleRow is csv.Csv { part: Name, market: Name, month: time.YearMonth, status: Status }
 data VerdictRow is csv.Csv { part: Name, revision: Revision, finding: Finding }
 
@@ -31,7 +52,11 @@ pub fn read_contract(folder: Path) -> Contract {
 
 pub fn read_facts(folder: Path) -> Facts {
   claims = read_rows<ClaimRow>(folder, "claims.csv").map(row => {
-    Claim { id: row.id, group: Group { market: row.market, month: row.month }, cost: row.cost }
+    Claim {
+      id: row.id,
+      group: Group { market: row.market, month: row.month },
+      cost: row.cost.amount,
+    }
   })
 
   samples = read_rows<SampleRow>(folder, "samples.csv").map(row => {

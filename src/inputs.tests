@@ -1,5 +1,5 @@
 import system { FakeDisk }
-import ./warranty/shares { Money }
+import ./warranty/shares { Cost }
 
 const example = embed "../example/"
 
