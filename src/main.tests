@@ -79,6 +79,16 @@ test "a cost with a point between its thousands isn't taken for a small one" wit
   })
 }
 
+test "claims that were cut short inside a cost aren't settled" with scenarios {
+  with_example(() => {
+    expect run_command("settle case").exit_code == 0
+    change_file("case/claims.csv", "1000.00\n", "100")
+    expect run_command("settle case")
+      == refused("claims.csv: the last cost may have been cut short. If it's whole, end its line")
+    expect read_file("case/settlements/2.json") is none
+  })
+}
+
 test "a refusal names the part or the group that's at fault" with scenarios {
   with_example(() => {
     expect preview_changed("samples.csv", "P2", "P1") == refused("part P1 is sampled twice")
