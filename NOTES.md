@@ -22,6 +22,7 @@
 - A settlement is refused if a claim or a part is listed twice, a part has two verdicts with one revision, a verdict has no sample, or a market isn't in the contract.
 - Ids and markets are compared exactly, so `de` isn't `DE`. Spaces around a CSV cell are dropped, and extra columns are ignored.
 - All amounts are in one currency, with a decimal point and at most two places, so `1.500` is refused rather than taken for 1.50 or 1500. A cost can't be negative, so a claim is corrected by changing or removing it. Costs that add up to more than 2^63 - 1 cents are refused.
+- claims.csv is refused as cut short if it stops, with no line break, in a cost that has fewer than two places.
 - A group that has samples and no claims gets no line, but its samples count in pools.
 - Today's contract applies to all claims, so changing it resettles the old ones too.
 - A change to a group's claims or share that moves no money is still issued, as a settlement with no notes.

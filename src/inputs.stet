@@ -51,7 +51,7 @@ pub fn read_contract(folder: Path) -> Contract {
 }
 
 pub fn read_facts(folder: Path) -> Facts {
-  claims = read_rows<ClaimRow>(folder, "claims.csv").map(row => {
+  claims = read_claim_rows(folder).map(row => {
     Claim {
       id: row.id,
       group: Group { market: row.market, month: row.month },
@@ -74,8 +74,33 @@ pub fn read_facts(folder: Path) -> Facts {
   Facts { claims, samples, verdicts }
 }
 
+fn read_claim_rows(folder: Path) -> List<ClaimRow> {
+  text = io.read_text("{folder}/claims.csv")
+  rows = decode_rows<ClaimRow>("claims.csv", text)
+  if may_stop_inside_cost(text) {
+    fail InvalidFile {
+      file: "claims.csv",
+      problem: "the last cost may have been cut short. If it's whole, end its line",
+    }
+  }
+
+  rows
+}
+
+// Whether the text's very last characters are a cost that could have had more digits.
+fn may_stop_inside_cost(text: Str) -> Bool {
+  reader = csv.named_reader(text, ',')
+  (_, some(last_cell)) = text.cut_last(',') else return false
+  reader.names.last()?.trim() == "cost"
+    and MoneyCell.read(last_cell.trim_start()) is not none
+    and decimal_places(last_cell) < 2
+}
+
 fn read_rows<T: csv.Csv + Owned>(folder: Path, name: Str) -> List<T> {
-  text = io.read_text("{folder}/{name}")
+  decode_rows<T>(name, io.read_text("{folder}/{name}"))
+}
+
+fn decode_rows<T: csv.Csv + Owned>(name: Str, text: Str) -> List<T> {
   csv.decode<T>(text, ',', csv.RecordOptions { trim_cells: true }) catch e {
     fail InvalidFile { file: "{name}", problem: "{e}" }
   }
