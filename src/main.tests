@@ -1,4 +1,5 @@
 // Runs the real main on a simulated machine, with a copy of the example in case/.
+import file_details
 import server/scenarios {
   CommandResult, check_all_or_nothing, check_concurrent, read_file, run_command, write_file,
 }
@@ -268,6 +269,13 @@ test "a settlement that's missing from the sequence isn't issued again" with sce
     write_file("case/settlements/2.json", "")
     expect run_command("settle case")
       == refused(`"case/settlements/1.json": no such file or folder`)
+  })
+}
+
+test "settlements behind a link that leads nowhere aren't taken for none" with scenarios {
+  with_example(() => {
+    file_details.make_symlink("unmounted", "case/settlements")
+    expect run_command("preview case") == refused(`"case/settlements": no such file or folder`)
   })
 }
 
