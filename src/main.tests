@@ -279,6 +279,26 @@ test "settlements behind a link that leads nowhere aren't taken for none" with s
   })
 }
 
+type Obstacle = dead_link | link_loop | plain_file | no_access
+
+test "a case whose settlements can't be listed is never taken for a new one" with scenarios {
+  with_example(() => {
+    match each(Obstacle.all) {
+      :dead_link => file_details.make_symlink("unmounted/archive", "case/settlements")
+      :link_loop => file_details.make_symlink("settlements", "case/settlements")
+      :plain_file => write_file("case/settlements", "")
+      :no_access => {
+        write_file("case/settlements/1.json", first_settlement)
+        file_details.chmod("case/settlements", 0o300)
+      }
+    }
+
+    outcome = run_command(each("preview case", "settle case"))
+    expect outcome.exit_code == 1 and outcome.stdout.is_empty()
+    expect outcome.stderr.starts_with(`warranty: "case/settlements": `)
+  })
+}
+
 test "nothing is issued on top of a settlement that was copied or cut short" with scenarios {
   with_example(() => {
     settle_and_appeal()
