@@ -27,4 +27,5 @@
 - Today's contract applies to all claims, so changing it resettles the old ones too.
 - A change to a group's claims or share that moves no money is still issued, as a settlement with no notes.
 - An earlier settlement that fails its checks stops `preview` and `settle`, and `show` of that one or a later one, until its file is restored.
+- A case with no settlements/ is a new one. If settlements/ is there but can't be listed, or is a link that leads nowhere, `preview` and `settle` are refused.
 - If two runs try to issue the same settlement, one of them is refused.

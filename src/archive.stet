@@ -1,5 +1,6 @@
 // Keeps the settlements that were issued, as settlements/1.json and so on in a case's folder.
 
+import file_details
 import io
 import json
 import ./inputs { InvalidFile }
@@ -18,7 +19,13 @@ pub AlreadyIssued is Shown {
 
 // Returns the highest number that was issued, or 0 if there's none.
 pub fn last_number(folder: Path) -> Int {
-  names = io.list_names("{folder}/settlements") catch io.Error { reason: :missing, .. } { return 0 }
+  path: Path = "{folder}/settlements"
+  names = io.list_names(path) catch e {
+    // A link that leads nowhere is missing too, but its settlements may be on an unmounted disk.
+    if e.reason is :missing and not is_link(path) { return 0 }
+    fail e
+  }
+
   names.filter_map(name => (try name.strip_suffix(".json")).to_int()).max() else 0
 }
 
@@ -62,6 +69,8 @@ pub fn add(folder: Path, settlement: Settlement) {
 
 // Makes sure that what's there survives a power loss, even if the run that added it was killed.
 pub fn sync(folder: Path) { io.sync("{folder}/settlements") }
+
+fn is_link(path: Path) -> Bool { file_details.metadata(path, false)?.kind == :link }
 
 fn path_of(folder: Path, number: Int) -> Path { "{folder}/settlements/{number}.json" }
 
