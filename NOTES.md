@@ -5,14 +5,16 @@
 2. **What if the contract's last pool is still too small?** The group takes the contract's fallback percentage. If the contract has none, the whole settlement is refused, since any share would be made up.
 3. **Who pays for "no fault found"?** The carmaker. The part is a valid sample that wasn't found to be the supplier's fault.
 4. **Where is money rounded?** Once for each group, to the nearest cent, and the supplier pays an exact half cent. Portions aren't worked out for single claims.
-5. **How far must an earlier settlement be checked?** Taken as against itself and the ones before it. It doesn't keep its facts or its contract, so a claim that's missing from it, or a share from too few samples, can't be told. Noticing those would take a change to what's saved.
+5. **How far must an earlier settlement be checked?** Taken as against itself and the ones before it. It doesn't keep its facts or its contract, so an edit that leaves it consistent can't be told. That can cost money: take a group's line and its note out of the newest one, and the group is billed again. Noticing that would take a signature on each settlement, or a copy that's kept elsewhere.
+6. **Should a lost newest settlement be noticed?** Taken as no, since settlements/ is the only record. If its newest file is deleted, renamed or compressed, or the folder is restored from an older backup, that number and its notes are issued again. The alternative is for `settle` to be told the last number that was sent out, and to refuse if that isn't the newest.
+7. **Should rows that disappear be confirmed?** Taken as no: a claim that's left out is credited back, and a part whose appeal is left out goes back to its earlier verdict. So an export that lost rows, as when it's cut short between two, is settled with no warning. The alternative is to refuse a settlement that drops claims unless it's confirmed. For verdicts, that would take a change to what's saved.
 
 ## Rules that must always hold
 1. Every claim belongs to exactly one group in each settlement.
 2. A group with too few valid samples is pooled in the contract's stated order, and never sets its own share.
 3. The supplier's and the carmaker's portions add up to the claim costs exactly.
 4. An overturned verdict or a sample that was thrown out has no say in any share.
-5. Nobody is charged twice: over all settlements, a group's debit notes less its credit notes come to just what the supplier owes for it now.
+5. Nobody is charged twice: over all the settlements that are kept, a group's debit notes less its credit notes come to just what the supplier owes for it now.
 6. A settlement that has been issued is never changed or replaced.
 7. A settlement has a line only for a group that has claims, and at most one note for each group.
 8. A settlement is only refused for a reason that's true, and one that's made can always be recorded next.
@@ -20,7 +22,7 @@
 ## Other rules
 - A sample that awaits its verdict isn't valid yet. One that's thrown out stays out, whatever verdicts follow, until its status is changed back.
 - A settlement is refused if a claim or a part is listed twice, a part has two verdicts with one revision, a verdict has no sample, or a market isn't in the contract.
-- Ids and markets are compared exactly, so `de` isn't `DE`. Spaces around a CSV cell are dropped, and extra columns are ignored.
+- Ids, markets and regions are compared exactly, so `de` isn't `DE`. Spaces and tabs around a CSV cell are dropped, but no-break spaces aren't. Extra columns are ignored, though no two columns may have the same name.
 - All amounts are in one currency, with a decimal point and at most two places, so `1.500` is refused rather than taken for 1.50 or 1500. A cost can't be negative, so a claim is corrected by changing or removing it. Costs that add up to more than 2^63 - 1 cents are refused.
 - claims.csv is refused as cut short if it stops, with no line break, in a cost that has fewer than two places.
 - A group that has samples and no claims gets no line, but its samples count in pools.

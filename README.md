@@ -38,7 +38,7 @@ FR 2026-01  credit   17.89
 The supplier gets back 417.89.
 ```
 
-A case's folder has four files, as [example/](example) does. **They hold everything to date, and not just what's new:** a claim that's left out is credited back.
+A case's folder has four files, as [example/](example) does. **They hold everything to date, and not just what's new:** a claim that's left out is credited back. So check the totals with `preview` first, since an export that has lost rows isn't noticed.
 
 | File | Holds |
 |-|-|
@@ -49,7 +49,7 @@ A case's folder has four files, as [example/](example) does. **They hold everyth
 
 A pooling step has an `area` (`market`, `region` or `all_markets`) and a calendar `period` (`month`, `quarter`, `half_year`, `year` or `all_months`).
 
-The exit code is 1 if input is refused or a file can't be read or saved, 2 for a wrong command line, and 3 if the report couldn't be printed. It's safe to run `settle` again after a failure, since it issues nothing if nothing has changed. Keep all of settlements/: an older file that's missing is noticed, but if the newest is deleted, its notes are issued again.
+The exit code is 1 if input is refused or a file can't be read or saved, 2 for a wrong command line, and 3 if the report couldn't be printed. It's safe to run `settle` again after a failure, since it issues nothing if nothing has changed. Keep all of settlements/ as it is: an older file that's missing is noticed, but **if the newest is deleted or renamed, or the folder is restored from an older backup, the supplier is billed or credited again.**
 
 A million claims take about a second and 400 MB, and each earlier settlement of that size adds about a tenth of a second.
 
@@ -111,10 +111,10 @@ Checked on every run, for each earlier settlement that's read:
 - Each line's portions follow from its cost and its share, and the costs' total isn't too large.
 - Its notes are in order, with no group twice, and follow from its portions and from the settlements before it.
 
-A settlement doesn't keep the facts or the contract that it was made from, so **an edit that passes these checks isn't noticed.** Examples are a claim's id that's changed to an unused one, dropped from a line that has others, or moved to another group, and a pooled share that's relabeled as the group's own.
+A settlement doesn't keep the facts or the contract that it was made from, so **an edit that passes these checks isn't noticed.** Some only falsify the record, such as changing a claim's id. Others move money: if a group's line and its note are both taken out of the newest settlement, the group is billed again.
 
 Only tested:
 - Reading the contract and the CSV files, handing them to the library, and finding and reading the files in settlements/, including one from an earlier build.
 - The printed report, the wording of refusals, and the exit codes.
-- That the order of the rows makes no difference to a settlement. Generated histories of claims and appeals are also compared with a separate, slow model.
+- That lines are in order of market and month, and that the order of the rows makes no difference to a settlement. Generated histories of claims and appeals are also compared with a separate, slow model.
 - That a kill, a power loss or two runs at once never issue half a settlement, or the same one twice.
