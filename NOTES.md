@@ -6,7 +6,7 @@
 3. **Who pays for "no fault found"?** The carmaker. The part is a valid sample that wasn't found to be the supplier's fault.
 4. **Where is money rounded?** Once for each group, to the nearest cent, and the supplier pays an exact half cent. Portions aren't worked out for single claims.
 5. **How far must an earlier settlement be checked?** Taken as against itself and the ones before it. It doesn't keep its facts or its contract, so an edit that leaves it consistent can't be told. That can cost money: take a group's line and its note out of the newest one, and the group is billed again. Noticing that would take a signature on each settlement, or a copy that's kept elsewhere.
-6. **Should a lost newest settlement be noticed?** Taken as no, since settlements/ is the only record. If its newest file is deleted, renamed or compressed, or the folder is restored from an older backup, that number and its notes are issued again. The alternative is for `settle` to be told the last number that was sent out, and to refuse if that isn't the newest.
+6. **Should a lost newest settlement be noticed?** Taken as no, since settlements/ is the only record. If its newest file is deleted, renamed or compressed, or the folder is restored from an older backup, that number and its notes are issued again, which breaks rules 5 and 6 below. The alternative is for `settle` to be told the last number that was sent out, and to refuse if that isn't the newest.
 7. **Should rows that disappear be confirmed?** Taken as no: a claim that's left out is credited back, and a part whose appeal is left out goes back to its earlier verdict. So an export that lost rows, as when it's cut short between two, is settled with no warning. The alternative is to refuse a settlement that drops claims unless it's confirmed. For verdicts, that would take a change to what's saved.
 
 ## Rules that must always hold
@@ -14,7 +14,7 @@
 2. A group with too few valid samples is pooled in the contract's stated order, and never sets its own share.
 3. The supplier's and the carmaker's portions add up to the claim costs exactly.
 4. An overturned verdict or a sample that was thrown out has no say in any share.
-5. Nobody is charged twice: over all the settlements that are kept, a group's debit notes less its credit notes come to just what the supplier owes for it now.
+5. Nobody is charged twice: over all settlements, a group's debit notes less its credit notes come to just what the supplier owes for it now.
 6. A settlement that has been issued is never changed or replaced.
 7. A settlement has a line only for a group that has claims, and at most one note for each group.
 8. A settlement is only refused for a reason that's true, and one that's made can always be recorded next.

@@ -91,7 +91,7 @@ Proved, for every settlement that `Ledger.settle` returns:
 - A group sets its own share only if it has enough valid samples. Otherwise it takes the first of the contract's pools that has enough, and the fallback only if none has.
 - Only samples that have a verdict and weren't thrown out are counted, each by its latest verdict.
 - The two portions add up to the claim costs exactly, in each group and in total. The supplier's is its share of the group's cost, to the nearest cent.
-- A group gets at most one note, so never both a debit and a credit. With the notes that were recorded before, that comes to just what the supplier owes for it now.
+- A group gets at most one note, so never both a debit and a credit. With the notes that were recorded before, that comes to just what the supplier owes for it now. That every settlement which was issued has been recorded isn't proved.
 - `Ledger.record` accepts it, if that ledger has recorded nothing since.
 
 Proved about refusals:
