@@ -1,5 +1,6 @@
 // Runs the real main on a simulated machine, with a copy of the example in case/.
 import file_details
+import json
 import server/scenarios {
   CommandResult, check_all_or_nothing, check_concurrent, read_file, run_command, write_file,
 }
@@ -323,5 +324,32 @@ test "two runs at once issue one settlement" with scenarios {
   with_example(() => {
     if each(false, true) { settle_and_appeal() }
     check_concurrent("settle case", each("settle case", "preview case"), busy: ["another run"])
+  })
+}
+
+// Takes a group's line and its note out of a settlement that was issued.
+fn remove_group(number: Int, group: Str) {
+  path = "case/settlements/{number}.json"
+  var settlement = json.decode_saved<Settlement>(read_file(path) else panic("it should exist"))
+  settlement.lines.retain(line => "{line.group}" != group)
+  settlement.notes.retain(note => "{note.group}" != group)
+  write_file(path, json.encode(settlement))
+}
+
+test "a settlement that was deleted isn't billed again" with scenarios {
+  with_example(() => {
+    expect run_command("settle case").exit_code == 0
+    io.remove("case/settlements/1.json")
+    expect run_command("settle case").exit_code == 1
+    expect read_file("case/settlements/1.json") is none
+  })
+}
+
+test "a group that was taken out of a settlement isn't billed again" with scenarios {
+  with_example(() => {
+    expect run_command("settle case").exit_code == 0
+    remove_group(1, "DE 2026-01")
+    expect run_command("settle case").exit_code == 1
+    expect read_file("case/settlements/2.json") is none
   })
 }
