@@ -4,6 +4,7 @@ import json
 import server/scenarios {
   CommandResult, check_all_or_nothing, check_concurrent, read_file, run_command, write_file,
 }
+import ./warranty/shares { Money }
 
 const example = embed "../example/"
 
@@ -351,5 +352,89 @@ test "a group that was taken out of a settlement isn't billed again" with scenar
     remove_group(1, "DE 2026-01")
     expect run_command("settle case").exit_code == 1
     expect read_file("case/settlements/2.json") is none
+  })
+}
+
+fn add_row(name: Str, row: Str) { io.append_lines("case/{name}", "{row}\n") }
+
+// Someone who keeps books from the reports alone, and never looks in settlements/.
+data Clerk { sent: Int = 0, billed: Money = 0 }
+
+fn amount(text: Str) -> Money { Money.read(text) else panic("that isn't an amount") }
+
+// Returns the exit code. Whatever is issued has to follow on from the books.
+fn Clerk.settle(edit self) -> Int {
+  outcome = run_command("settle case")
+  if not outcome.stdout.starts_with("Settlement") { return outcome.exit_code }
+
+  @sent += 1
+  expect outcome.stdout.starts_with("Settlement {@sent}\n")
+
+  var owed: Money? = none
+  for line in outcome.stdout.lines() {
+    match line.words().list() {
+      ["Total", _, _, supplier, _] => owed = amount(supplier)
+      [_, _, "debit", debit] => @billed += amount(debit)
+      [_, _, "credit", credit] => @billed -= amount(credit)
+      else => {}
+    }
+  }
+
+  expect @billed == owed
+  outcome.exit_code
+}
+
+table Place | market: Str | month: Str {
+  de_jan    | "DE"        | "2026-01"
+  de_feb    | "DE"        | "2026-02"
+  fr_jan    | "FR"        | "2026-01"
+  us_mar    | "US"        | "2026-03"
+}
+
+data Repair { place: Place, cents: u16 }
+type FewRepairs = List<Repair> where 1 <= it.size <= 3
+
+fn add_claim(id: Str, repair: Repair) {
+  place = repair.place
+  add_row("claims.csv", "{id},{place.market},{place.month},{Money.units(repair.cents)}")
+}
+
+type Mishap = newest_renamed | older_backup | folder_lost | group_removed | one_never_sent
+
+test "whatever happens to settlements/, nothing is issued that doesn't follow the books" (
+  repairs: FewRepairs,
+  backup: u8,
+  next_repair: Repair?,
+) with scenarios {
+  with_example(() => {
+    var clerk = Clerk {}
+    for at, repair in repairs {
+      add_claim("R{at}", repair)
+      expect clerk.settle() == 0
+    }
+
+    newest = clerk.sent
+    place = repairs[0].place
+    expect newest == repairs.size
+    match each(Mishap.all) {
+      :newest_renamed => io.rename("case/settlements/{newest}.json", "case/settlements/old.json")
+      :older_backup => for number in (backup % newest) + 1..=newest {
+        io.remove("case/settlements/{number}.json")
+      }
+      :folder_lost => io.remove_tree("case/settlements")
+      :group_removed => for number in 1..=newest {
+        remove_group(number, "{place.market} {place.month}")
+      }
+      :one_never_sent => {
+        var other = copy clerk
+        add_claim("other", repairs[0])
+        expect other.settle() == 0
+      }
+    }
+
+    if next_repair is some(repair) { add_claim("next", repair) }
+    kept = archive.last_number("case")
+    expect clerk.settle() == 1
+    expect archive.last_number("case") == kept
   })
 }
