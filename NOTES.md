@@ -5,9 +5,7 @@
 2. **What if the contract's last pool is still too small?** The group takes the contract's fallback percentage. If the contract has none, the whole settlement is refused, since any share would be made up.
 3. **Who pays for "no fault found"?** The carmaker. The part is a valid sample that wasn't found to be the supplier's fault.
 4. **Where is money rounded?** Once for each group, to the nearest cent, and the supplier pays an exact half cent. Portions aren't worked out for single claims.
-5. **How far must an earlier settlement be checked?** Taken as against itself and the ones before it. It doesn't keep its facts or its contract, so an edit that leaves it consistent can't be told. That can cost money: take a group's line and its note out of the newest one, and the group is billed again. Noticing that would take a signature on each settlement, or a copy that's kept elsewhere.
-6. **Should a lost newest settlement be noticed?** Taken as no, since settlements/ is the only record. If its newest file is deleted, renamed or compressed, or the folder is restored from an older backup, that number and its notes are issued again, which breaks rules 5 and 6 below. The alternative is for `settle` to be told the last number that was sent out, and to refuse if that isn't the newest.
-7. **Should rows that disappear be confirmed?** Taken as no: a claim that's left out is credited back, and a part whose appeal is left out goes back to its earlier verdict. So an export that lost rows, as when it's cut short between two, is settled with no warning. The alternative is to refuse a settlement that drops claims unless it's confirmed. For verdicts, that would take a change to what's saved.
+5. **Should rows that disappear be confirmed?** Taken as no: a claim that's left out is credited back, and a part whose appeal is left out goes back to its earlier verdict. So an export that lost rows, as when it's cut short between two, is settled with no warning. The alternative is to refuse a settlement that drops claims unless it's confirmed. For verdicts, that would take a change to what's saved.
 
 ## Rules that must always hold
 1. Every claim belongs to exactly one group in each settlement.
@@ -18,6 +16,7 @@
 6. A settlement that has been issued is never changed or replaced.
 7. A settlement has a line only for a group that has claims, and at most one note for each group.
 8. A settlement is only refused for a reason that's true, and one that's made can always be recorded next.
+9. A settlement that's issued has the number after `--after`, and `--billed` plus its debit notes less its credit notes is exactly what the supplier owes now.
 
 ## Other rules
 - A sample that awaits its verdict isn't valid yet. One that's thrown out stays out, whatever verdicts follow, until its status is changed back.
@@ -30,4 +29,5 @@
 - A change to a group's claims or share that moves no money is still issued, as a settlement with no notes.
 - An earlier settlement that fails its checks stops `preview` and `settle`, and `show` of that one or a later one, until its file is restored.
 - A case with no settlements/ is a new one. If settlements/ is there but can't be listed, or is a link that leads nowhere, `preview` and `settle` are refused.
+- `--after` and `--billed` are checked after the earlier settlements are read, and before the contract and the CSV files are.
 - If two runs try to issue the same settlement, one of them is refused.

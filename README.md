@@ -9,15 +9,15 @@ Claims and returned parts are grouped by market and production month. The share 
 ```sh
 stet build
 cp -r example tmp/case
-tmp/main settle tmp/case    # Issues settlement 1. The supplier pays 1225.25.
+tmp/main settle tmp/case --after 0 --billed 0  # Issues settlement 1. The supplier pays 1225.25.
 
 # Overturn one verdict, and throw out one sample.
 echo P4,2,carmaker >> tmp/case/verdicts.csv
 sed '/^P3,/s/accepted/thrown_out/' example/samples.csv > tmp/case/samples.csv
 
-tmp/main preview tmp/case   # Prints settlement 2 without issuing it.
-tmp/main settle tmp/case    # Issues it, as tmp/case/settlements/2.json.
-tmp/main show tmp/case 2    # Prints it again.
+tmp/main preview tmp/case                            # Prints settlement 2 without issuing it.
+tmp/main settle tmp/case --after 1 --billed 1225.25  # Issues it, as tmp/case/settlements/2.json.
+tmp/main show tmp/case 2                             # Prints it again.
 ```
 
 ```text
@@ -49,7 +49,13 @@ A case's folder has four files, as [example/](example) does. **They hold everyth
 
 A pooling step has an `area` (`market`, `region` or `all_markets`) and a calendar `period` (`month`, `quarter`, `half_year`, `year` or `all_months`).
 
-The exit code is 1 if input is refused or a file can't be read or saved, 2 for a wrong command line, and 3 if the report couldn't be printed. It's safe to run `settle` again after a failure, since it issues nothing if nothing has changed. Keep all of settlements/ as it is: an older file that's missing is noticed, but **if the newest is deleted or renamed, or the folder is restored from an older backup, the supplier is billed or credited again.**
+### Agreeing with your books
+`settle` always needs `--after N --billed AMOUNT`. N is the last settlement that you sent out, or 0. AMOUNT is all your debit notes less all your credit notes so far, written as a cost is. **Take both from what you sent out, and never from the folder** or from a refusal's message, or the folder is only compared with itself.
+
+Unless both agree exactly with settlements/, the run is refused, even if nothing has changed. If a settlement was lost or edited, restore its file. `preview` takes both options or neither, and checks them in the same way.
+
+### Failures and speed
+The exit code is 1 if input is refused or a file can't be read or saved, 2 for a wrong command line, and 3 if the report couldn't be printed. It's safe to run `settle` again after a failure, with the same options. If the first run did issue its settlement, the second is refused, and `show` prints the one that you have yet to send out.
 
 A million claims take about a second and 400 MB, and each earlier settlement of that size adds about a tenth of a second.
 
@@ -84,6 +90,8 @@ fn main() {
 }
 ```
 
+`Ledger.settle` trusts the settlements that you recorded. Before you issue its answer, check them with `ledger.check_books(Books { last_number, billed })`.
+
 ## What's proved, and what's only tested
 
 Proved, for every settlement that `Ledger.settle` returns:
@@ -111,7 +119,7 @@ Checked on every run, for each earlier settlement that's read:
 - Each line's portions follow from its cost and its share, and the costs' total isn't too large.
 - Its notes are in order, with no group twice, and follow from its portions and from the settlements before it.
 
-A settlement doesn't keep the facts or the contract that it was made from, so **an edit that passes these checks isn't noticed.** Some only falsify the record, such as changing a claim's id. Others move money: if a group's line and its note are both taken out of the newest settlement, the group is billed again.
+A settlement doesn't keep the facts or the contract that it was made from, so **an edit that passes these checks and keeps its supplier's total isn't noticed.**
 
 Only tested:
 - Reading the contract and the CSV files, handing them to the library, and finding and reading the files in settlements/, including one from an earlier build.

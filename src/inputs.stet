@@ -19,13 +19,13 @@ pub InvalidFile is Shown {
 }
 
 // Money's own reader drops extra zeros, so it takes 1.500 for 1.50 where 1500 may have been meant.
-data MoneyCell { amount: Money }
+pub data MoneyCell { amount: Money }
 
-MoneyCell is Shown {
+pub MoneyCell is Shown {
   fn text(self) -> Text { "{@amount}" }
 }
 
-MoneyCell is FromText {
+pub MoneyCell is FromText {
   misfit = "must be a number with at most 2 decimal places"
 
   fn read(text: Str) -> MoneyCell? {
@@ -37,7 +37,7 @@ MoneyCell is FromText {
 
 fn decimal_places(number: Str) -> Int { number.cut('.').1?.size else 0 }
 
-type CostCell = MoneyCell where it.amount >= 0, "must be at least 0"
+pub type CostCell = MoneyCell where it.amount >= 0, "must be at least 0"
 
 data ClaimRow is csv.Csv { id: Name, market: Name, month: time.YearMonth, cost: CostCell }
 data SampleRow is csv.Csv { part: Name, market: Name, month: time.YearMonth, status: Status }

@@ -3,8 +3,9 @@
 import cli
 import io
 import ./archive
-import ./inputs
+import ./inputs { CostCell }
 import ./report
+import ./warranty/books { Books }
 import ./warranty/warranty { Ledger, Settlement }
 
 // A settlement that has been issued is never changed or replaced.
@@ -19,27 +20,48 @@ claim before archive.add(folder, issued) {
 
 // Settles warranty costs between a carmaker and its supplier.
 type Command =
-  | preview(folder: cli.File)               // print the next settlement without issuing it
-  | settle(folder: cli.File)                // issue the next settlement, if anything has changed
-  | show(folder: cli.File, number: Number)  // print a settlement that was issued
+  | preview(folder: cli.File, PreviewOptions)  // print the next settlement without issuing it
+  | settle(folder: cli.File, SettleOptions)    // issue the next settlement, if anything has changed
+  | show(folder: cli.File, number: Number)     // print a settlement that was issued
 
 type Number = Int where it >= 1
+type Count = Int where it >= 0
+
+data PreviewOptions {
+  after: Count?,      // check the last settlement that you sent out, as settle does
+  billed: CostCell?,  // check what you've billed so far, as settle does
+} where (after is none) == (billed is none), "give both --after and --billed, or neither"
+
+data SettleOptions {
+  after: Count,      // the last settlement that you sent out, or 0
+  billed: CostCell,  // all the debit notes that you sent out, less all the credit notes
+}
 
 Command is cli.Cli
+PreviewOptions is cli.Cli { after as "--after N", billed as "--billed AMOUNT" }
+SettleOptions is cli.Cli { after as "--after N", billed as "--billed AMOUNT" }
+
+fn PreviewOptions.sent(self) -> Books? {
+  Books { last_number: try @after, billed: (try @billed).amount }
+}
+
+fn SettleOptions.sent(self) -> Books { Books { last_number: @after, billed: @billed.amount } }
 
 fn next_settlement(folder: Path, ledger: Ledger) -> Settlement {
   ledger.settle(inputs.read_contract(folder), inputs.read_facts(folder))
 }
 
-fn preview(folder: Path) -> Text {
+fn preview(folder: Path, options: PreviewOptions) -> Text {
   claim never uses files except [files.read]
 
   history = archive.read(folder, archive.last_number(folder))
+  if options.sent() is some(sent) { history.ledger.check_books(sent) }
+
   next = next_settlement(folder, history.ledger)
   "Preview of settlement {next.number}, not issued\n\n{report.describe(next)}"
 }
 
-fn settle(folder: Path) -> Text {
+fn settle(folder: Path, options: SettleOptions) -> Text {
   // It issues just what the library worked out, and only skips a settlement that has no notes.
   claim before archive.add(_, issued) { last Ledger.settle returned settled and settled == issued }
   claim if succeeds {
@@ -53,6 +75,8 @@ fn settle(folder: Path) -> Text {
   }
 
   history = archive.read(folder, archive.last_number(folder))
+  history.ledger.check_books(options.sent())
+
   next = next_settlement(folder, history.ledger)
   if history.latest is some(latest) and latest.lines == next.lines {
     archive.sync(folder)
@@ -74,8 +98,8 @@ fn describe_issued(settlement: Settlement) -> Text {
 fn main() -> u8 {
   command = cli.read<Command>("warranty") catch e { return cli.report(e) }
   output = match command {
-    :preview(folder) => preview(folder.path())
-    :settle(folder) => settle(folder.path())
+    :preview(folder, options) => preview(folder.path(), options)
+    :settle(folder, options) => settle(folder.path(), options)
     :show(folder, number) => show(folder.path(), number)
   } catch e {
     return io.report(1, "warranty: {e}")

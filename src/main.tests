@@ -8,6 +8,9 @@ import ./warranty/shares { Money }
 
 const example = embed "../example/"
 
+const issue_first = "settle case --after 0 --billed 0"
+const issue_second = "settle case --after 1 --billed 1225.25"
+
 fn with_example(scene: fn()) {
   scenarios.run(main, autostart: false, () => {
     for (name, contents) in example { write_file("case/{name}", contents) }
@@ -20,6 +23,8 @@ fn change_file(path: Str, from: Str, to: Str) {
   expect text.contains(from)
   write_file(path, text.replace(from, to))
 }
+
+fn add_row(name: Str, row: Str) { io.append_lines("case/{name}", "{row}\n") }
 
 fn refused(message: Str) -> CommandResult {
   CommandResult { exit_code: 1, stderr: "warranty: {message}\n" }
@@ -84,9 +89,9 @@ test "a cost with a point between its thousands isn't taken for a small one" wit
 
 test "claims that were cut short inside a cost aren't settled" with scenarios {
   with_example(() => {
-    expect run_command("settle case").exit_code == 0
+    expect run_command(issue_first).exit_code == 0
     change_file("case/claims.csv", "1000.00\n", "100")
-    expect run_command("settle case")
+    expect run_command(issue_second)
       == refused("claims.csv: the last cost may have been cut short. If it's whole, end its line")
     expect read_file("case/settlements/2.json") is none
   })
@@ -108,7 +113,7 @@ test "columns are found by name, and extra ones are ignored" with scenarios {
     claims = read_file("case/claims.csv") else panic("the file should exist")
     rows = claims.lines().map(row => "dealer, {row.split(',').list().reversed().join(" , ")}\r\n")
     write_file("case/claims.csv", rows.join(""))
-    expect run_command("settle case") == CommandResult { stdout: "Settlement 1\n\n{first_report}" }
+    expect run_command(issue_first) == CommandResult { stdout: "Settlement 1\n\n{first_report}" }
   })
 }
 
@@ -151,7 +156,7 @@ const second_report = """
   """
 
 fn settle_and_appeal() {
-  expect run_command("settle case") == CommandResult { stdout: "Settlement 1\n\n{first_report}" }
+  expect run_command(issue_first) == CommandResult { stdout: "Settlement 1\n\n{first_report}" }
   change_file("case/samples.csv", "P3,DE,2026-01,accepted", "P3,DE,2026-01,thrown_out")
   change_file("case/verdicts.csv", "P5,", "P4,2,carmaker\nP5,")
 }
@@ -161,8 +166,8 @@ test "an appeal is settled once, and earlier settlements stay as they were" with
     settle_and_appeal()
     expect run_command("preview case")
       == CommandResult { stdout: "Preview of settlement 2, not issued\n\n{second_report}" }
-    expect run_command("settle case") == CommandResult { stdout: "Settlement 2\n\n{second_report}" }
-    expect run_command("settle case")
+    expect run_command(issue_second) == CommandResult { stdout: "Settlement 2\n\n{second_report}" }
+    expect run_command("settle case --after 2 --billed 807.36")
       == CommandResult { stdout: "Nothing has changed since settlement 2.\n" }
     expect run_command("show case 1") == CommandResult { stdout: "Settlement 1\n\n{first_report}" }
     expect run_command("show case 2") == CommandResult { stdout: "Settlement 2\n\n{second_report}" }
@@ -178,14 +183,14 @@ test "a settlement that an earlier build issued is still accepted" with scenario
   with_example(() => {
     write_file("case/settlements/1.json", first_settlement)
     expect run_command("show case 1") == CommandResult { stdout: "Settlement 1\n\n{first_report}" }
-    expect run_command("settle case")
+    expect run_command(issue_second)
       == CommandResult { stdout: "Nothing has changed since settlement 1.\n" }
   })
 }
 
 // Settles the case, and returns the report's first and last lines.
-fn settle_in_brief() -> Text {
-  outcome = run_command("settle case")
+fn settle_in_brief(options: Str) -> Text {
+  outcome = run_command("settle case {options}")
   expect outcome.exit_code == 0
   lines = outcome.stdout.lines()
   "{lines[0]}: {lines[lines.size - 1]}"
@@ -193,9 +198,9 @@ fn settle_in_brief() -> Text {
 
 test "the report nets one group's debit against another's credit" with scenarios {
   with_example(() => {
-    expect run_command("settle case").exit_code == 0
+    expect run_command(issue_first).exit_code == 0
     change_file("case/claims.csv", "C1,DE,2026-01", "C1,DE,2026-02")
-    expect run_command("settle case").stdout.ends_with("""
+    expect run_command(issue_second).stdout.ends_with("""
       DE 2026-01  credit  333.33
       DE 2026-02  debit   125.00
 
@@ -212,13 +217,15 @@ test "the largest total is debited and credited, and a cent more is refused" wit
     write_file("case/claims.csv", "id,market,month,cost\nC1,US,9999-12,{largest}\n")
     expect preview_changed("claims.csv", "C1", "C2,DE,2026-01,0.01\nC1")
       == refused("the claim costs add up to more than an amount can hold")
-    expect settle_in_brief() == "Settlement 1: The supplier pays {largest}."
+    expect settle_in_brief("--after 0 --billed 0") == "Settlement 1: The supplier pays {largest}."
 
     change_file("case/claims.csv", "9999-12", "0000-01")
-    expect settle_in_brief() == "Settlement 2: The supplier pays 0.00."
+    expect settle_in_brief("--after 1 --billed {largest}")
+      == "Settlement 2: The supplier pays 0.00."
 
     write_file("case/claims.csv", "id,market,month,cost\n")
-    expect settle_in_brief() == "Settlement 3: The supplier gets back {largest}."
+    expect settle_in_brief("--after 2 --billed {largest}")
+      == "Settlement 3: The supplier gets back {largest}."
   })
 }
 
@@ -228,16 +235,17 @@ test "settlement 10 counts as later than 9, and other files are ignored" with sc
     write_file("case/settlements/draft.json", "")
     for number in 1..=11 {
       write_file("case/claims.csv", "id,market,month,cost\nC1,US,2026-03,{number * 10}.00\n")
-      expect settle_in_brief() == "Settlement {number}: The supplier pays 4.00."
+      expect settle_in_brief("--after {number - 1} --billed {(number - 1) * 4}")
+        == "Settlement {number}: The supplier pays 4.00."
     }
   })
 }
 
 test "a change that moves no money is still put on record" with scenarios {
   with_example(() => {
-    expect run_command("settle case").exit_code == 0
+    expect run_command(issue_first).exit_code == 0
     change_file("case/claims.csv", "C1", "C9")
-    report = run_command("settle case").stdout
+    report = run_command(issue_second).stdout
     expect report.starts_with("Settlement 2\n")
       and report.ends_with("There are no debit or credit notes.\n")
   })
@@ -247,7 +255,7 @@ test "nothing is issued on top of a settlement that was edited" with scenarios {
   with_example(() => {
     settle_and_appeal()
     change_file("case/settlements/1.json", `"amount": 600.00`, `"amount": 60.00`)
-    expect run_command("settle case")
+    expect run_command(issue_second)
       == refused("settlement 1 doesn't add up, or doesn't follow from the ones before it")
     expect read_file("case/settlements/2.json") is none
   })
@@ -255,9 +263,9 @@ test "nothing is issued on top of a settlement that was edited" with scenarios {
 
 test "every command refuses an earlier settlement that has a claim in two groups" with scenarios {
   with_example(() => {
-    expect run_command("settle case").exit_code == 0
+    expect run_command(issue_first).exit_code == 0
     change_file("case/settlements/1.json", `"C2"`, `"C3"`)
-    for command in ["show case 1", "preview case", "settle case"] {
+    for command in ["show case 1", "preview case", issue_second] {
       expect run_command(command)
         == refused("settlement 1 doesn't add up, or doesn't follow from the ones before it")
     }
@@ -269,8 +277,7 @@ test "every command refuses an earlier settlement that has a claim in two groups
 test "a settlement that's missing from the sequence isn't issued again" with scenarios {
   with_example(() => {
     write_file("case/settlements/2.json", "")
-    expect run_command("settle case")
-      == refused(`"case/settlements/1.json": no such file or folder`)
+    expect run_command(issue_second) == refused(`"case/settlements/1.json": no such file or folder`)
   })
 }
 
@@ -295,7 +302,7 @@ test "a case whose settlements can't be listed is never taken for a new one" wit
       }
     }
 
-    outcome = run_command(each("preview case", "settle case"))
+    outcome = run_command(each("preview case", issue_first))
     expect outcome.exit_code == 1 and outcome.stdout.is_empty()
     expect outcome.stderr.starts_with(`warranty: "case/settlements": `)
   })
@@ -305,10 +312,10 @@ test "nothing is issued on top of a settlement that was copied or cut short" wit
   with_example(() => {
     settle_and_appeal()
     write_file("case/settlements/2.json", first_settlement)
-    expect run_command("settle case") == refused("expected settlement 2, but found settlement 1")
+    expect run_command(issue_second) == refused("expected settlement 2, but found settlement 1")
 
     write_file("case/settlements/2.json", first_settlement[..100])
-    expect run_command("settle case")
+    expect run_command(issue_second)
       == refused("settlements/2.json: must be JSON, but ends too soon")
     expect read_file("case/settlements/3.json") is none
   })
@@ -316,15 +323,77 @@ test "nothing is issued on top of a settlement that was copied or cut short" wit
 
 test "whatever fails, a settlement is issued whole or not at all" with scenarios {
   with_example(() => {
-    if each(false, true) { settle_and_appeal() }
-    check_all_or_nothing("settle case")
+    command = each(issue_first, issue_second)
+    if command == issue_second { settle_and_appeal() }
+    check_all_or_nothing(command)
   })
 }
 
 test "two runs at once issue one settlement" with scenarios {
   with_example(() => {
-    if each(false, true) { settle_and_appeal() }
-    check_concurrent("settle case", each("settle case", "preview case"), busy: ["another run"])
+    command = each(issue_first, issue_second)
+    if command == issue_second { settle_and_appeal() }
+    check_concurrent(command, each(command, "preview case"), busy: ["another run"])
+  })
+}
+
+fn books_differ(after: Int, billed: Money, kept_number: Int, kept_billed: Money) -> CommandResult {
+  refused(
+    "your books end at settlement {after} with {billed} billed, but the settlements that are kept "
+      + "end at settlement {kept_number} with {kept_billed} billed"
+  )
+}
+
+test "a number or an amount that's missing, negative or malformed is a wrong command line"
+    with scenarios {
+  with_example(() => {
+    command = each("settle", "preview")
+    for options in ["--after 0", "--billed 0", "--billed 0 --after", "--after 0 --billed"] {
+      expect run_command("{command} case {options}").exit_code == 2
+    }
+
+    for after in ["-1", "0.0", "none", ""] {
+      expect run_command("{command} case --after={after} --billed 0").exit_code == 2
+    }
+
+    for billed in ["-0.01", "0.000", "0,00", "0e0", "92233720368547758.08", ""] {
+      expect run_command("{command} case --after 0 --billed={billed}").exit_code == 2
+    }
+
+    expect run_command("settle case").exit_code == 2
+    expect not io.exists("case/settlements")
+  })
+}
+
+test "the number and the amount both have to agree, even if nothing has changed" with scenarios {
+  with_example(() => {
+    expect run_command(issue_first) == CommandResult { stdout: "Settlement 1\n\n{first_report}" }
+    expect run_command(issue_first) == books_differ(0, 0, 1, 1225.25)
+    expect run_command(issue_second)
+      == CommandResult { stdout: "Nothing has changed since settlement 1.\n" }
+    expect run_command("settle case --after 1 --billed 1225.24")
+      == books_differ(1, 1225.24, 1, 1225.25)
+    expect run_command("settle case --after 2 --billed 1225.25")
+      == books_differ(2, 1225.25, 1, 1225.25)
+  })
+}
+
+fn settle_twice_with_p4_overturned() {
+  expect run_command(issue_first).exit_code == 0
+  add_row("verdicts.csv", "P4,2,carmaker")
+  expect run_command(issue_second).stdout.ends_with("The supplier gets back 131.31.\n")
+}
+
+test "preview checks the books too, if it's given them" with scenarios {
+  with_example(() => {
+    settle_twice_with_p4_overturned()
+    options = "--after 2 --billed 1093.94"
+    expect run_command("preview case {options}").stdout.starts_with("Preview of settlement 3,")
+
+    io.rename("case/settlements/2.json", "case/settlements/2.json.gz")
+    expect run_command("settle case {options}") == books_differ(2, 1093.94, 1, 1225.25)
+    expect run_command("preview case {options}") == books_differ(2, 1093.94, 1, 1225.25)
+    expect run_command("preview case").stdout.starts_with("Preview of settlement 2,")
   })
 }
 
@@ -339,23 +408,21 @@ fn remove_group(number: Int, group: Str) {
 
 test "a settlement that was deleted isn't billed again" with scenarios {
   with_example(() => {
-    expect run_command("settle case").exit_code == 0
+    expect run_command(issue_first).exit_code == 0
     io.remove("case/settlements/1.json")
-    expect run_command("settle case").exit_code == 1
+    expect run_command(issue_second) == books_differ(1, 1225.25, 0, 0)
     expect read_file("case/settlements/1.json") is none
   })
 }
 
 test "a group that was taken out of a settlement isn't billed again" with scenarios {
   with_example(() => {
-    expect run_command("settle case").exit_code == 0
+    expect run_command(issue_first).exit_code == 0
     remove_group(1, "DE 2026-01")
-    expect run_command("settle case").exit_code == 1
+    expect run_command(issue_second) == books_differ(1, 1225.25, 1, 625.25)
     expect read_file("case/settlements/2.json") is none
   })
 }
-
-fn add_row(name: Str, row: Str) { io.append_lines("case/{name}", "{row}\n") }
 
 // Someone who keeps books from the reports alone, and never looks in settlements/.
 data Clerk { sent: Int = 0, billed: Money = 0 }
@@ -364,7 +431,7 @@ fn amount(text: Str) -> Money { Money.read(text) else panic("that isn't an amoun
 
 // Returns the exit code. Whatever is issued has to follow on from the books.
 fn Clerk.settle(edit self) -> Int {
-  outcome = run_command("settle case")
+  outcome = run_command("settle case --after {@sent} --billed {@billed}")
   if not outcome.stdout.starts_with("Settlement") { return outcome.exit_code }
 
   @sent += 1

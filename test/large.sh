@@ -31,7 +31,7 @@ cat > case/contract.json <<END
 }
 END
 
-"$PROGRAM" settle case > first
+"$PROGRAM" settle case --after 0 --billed 0 > first
 grep -q 'of its own samples' first
 grep -q 'pooled by market and quarter' first
 grep -q 'pooled by region and year' first
@@ -45,9 +45,10 @@ test $((supplier + carmaker)) -eq "$cost"
 
 # With no fault left, the supplier gets back just what it paid, and only once.
 cat appeals >> case/verdicts.csv
-"$PROGRAM" settle case > second
+billed=$(awk '/^Total/ { print $4 }' first)
+"$PROGRAM" settle case --after 1 --billed "$billed" > second
 test "$(tail -n 1 second | tr -d .)" = "The supplier gets back $supplier"
-test "$("$PROGRAM" settle case)" = "Nothing has changed since settlement 2."
+test "$("$PROGRAM" settle case --after 2 --billed 0)" = "Nothing has changed since settlement 2."
 
 "$PROGRAM" show case 1 > shown
 cmp first shown

@@ -13,9 +13,14 @@ printf 'part,market,month,status\nP1,DE,2026-01,accepted\n' > case/samples.csv
 printf 'part,revision,finding\nP1,1,supplier\n' > case/verdicts.csv
 
 code=0
-"$PROGRAM" settle case > /dev/full 2> errors || code=$?
+"$PROGRAM" settle case --after 0 --billed 0 > /dev/full 2> errors || code=$?
 test "$code" -eq 3
 grep -q '^warranty: the output was lost' errors
 
-test "$("$PROGRAM" settle case)" = "Nothing has changed since settlement 1."
+code=0
+"$PROGRAM" settle case --after 0 --billed 0 2> errors || code=$?
+test "$code" -eq 1
+grep -q 'kept end at settlement 1 with 5.00 billed$' errors
+
+test "$("$PROGRAM" settle case --after 1 --billed 5)" = "Nothing has changed since settlement 1."
 test "$("$PROGRAM" show case 1 | tail -n 1)" = "The supplier pays 5.00."

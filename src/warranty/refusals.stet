@@ -1,6 +1,7 @@
 // The reasons why a settlement can't be made.
 pub module
 
+import ./books { Books }
 import ./groups { Group, Name }
 
 pub type Refusal =
@@ -13,6 +14,7 @@ pub type Refusal =
   | unknown_market(Name)
   | out_of_sequence(expected: Int, found: Int)
   | inconsistent_settlement(number: Int)
+  | books_differ(given: Books, kept: Books)
 
 pub Refusal is Shown {
   fn text(self) -> LogLine {
@@ -29,6 +31,8 @@ pub Refusal is Shown {
         "expected settlement {expected}, but found settlement {found}"
       :inconsistent_settlement(number) =>
         "settlement {number} doesn't add up, or doesn't follow from the ones before it"
+      :books_differ(given, kept) =>
+        "your books end at {given}, but the settlements that are kept end at {kept}"
     }
   }
 }

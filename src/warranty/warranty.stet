@@ -2,6 +2,7 @@
 pub module
 
 import json { Json }
+import ./books { Books }
 import ./contracts { Contract }
 import ./costs { Claim, Line }
 import ./groups { Group }
@@ -20,16 +21,39 @@ pub data Settlement { number: Int, notes: List<Note>, lines: List<Line> }
 pub Settlement is Json { is_saved = true }
 
 // What the settlements that were recorded have billed the supplier.
-pub type Ledger { pub readonly last_number: Int, balances: Balances }
+pub type Ledger {
+  pub readonly last_number: Int,
+  pub readonly total_billed: Cost,
+  balances: Balances,
+}
+  claim @total_billed == @balances.values().sum()
 
 pub fn Ledger.new() -> Ledger {
   claim result.last_number == 0 and every group: Group { result.billed(group) == 0 }
+  claim result.total_billed == 0
 
-  Ledger { last_number: 0, balances: Map() }
+  Ledger { last_number: 0, total_billed: 0, balances: Map() }
 }
 
 // Returns the group's debit notes less its credit notes, over all the settlements so far.
 pub fn Ledger.billed(self, group: Group) -> Cost { balance(@balances, group) }
+
+// Refuses a ledger that doesn't agree with what was sent out, as when a settlement has been lost.
+pub fn Ledger.check_books(self, sent: Books) fails Refusal {
+  claim succeeds == (sent.last_number == @last_number and sent.billed == @total_billed)
+  claim if fails refusal {
+    refusal is :books_differ(given, kept)
+      and given == sent
+      and kept.last_number == @last_number
+      and kept.billed == @total_billed
+  }
+
+  claim never panics
+  claim terminates
+
+  kept = Books { last_number: @last_number, billed: @total_billed }
+  if sent != kept { fail Refusal.books_differ(sent, kept) }
+}
 
 // Works out the next settlement. It's only a proposal until it's passed to `record`.
 pub fn Ledger.settle(self, contract: Contract, facts: Facts) -> Settlement fails Refusal {
@@ -152,7 +176,8 @@ pub fn Ledger.record(edit self, settlement: Settlement) fails Refusal {
 
   if settlement.notes != due { fail Refusal.inconsistent_settlement(expected) }
 
-  self = Ledger { last_number: expected, balances: owed }
+  total_billed = settlement.lines.sum(line => line.portions.supplier)
+  self = Ledger { last_number: expected, total_billed, balances: owed }
 }
 
 // This only overflows once 2^63 - 1 settlements have been recorded.
@@ -198,7 +223,7 @@ pub spec fn Facts.justify(self, refusal: Refusal, contract: Contract) -> Bool {
       sampling.justify(refusal, @samples, @verdicts)
     :repeated_claim(_) | :costs_too_large | :no_share(_) =>
       costs.justify(refusal, contract, @claims, sampling.valid_samples(@samples, @verdicts))
-    :out_of_sequence(_, _) | :inconsistent_settlement(_) => false
+    :out_of_sequence(_, _) | :inconsistent_settlement(_) | :books_differ(_, _) => false
   }
 }
 

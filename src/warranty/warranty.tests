@@ -96,6 +96,18 @@ test "a settlement can't be recorded twice, or skipped" {
   )
 }
 
+test "a ledger agrees with the books only once it has recorded all that was sent out" {
+  var ledger = Ledger.new()
+  empty = Books { last_number: 0, billed: 0 }
+  sent = Books { last_number: 1, billed: 700 }
+  expect ledger.check_books(empty) succeeds
+  expect ledger.check_books(sent) fails :books_differ(_, _)
+
+  _ = ledger.issue(example_facts())
+  expect ledger.check_books(sent) succeeds
+  expect ledger.check_books(empty) fails :books_differ(_, _)
+}
+
 type Damage =
   | lost_note
   | wrong_kind
