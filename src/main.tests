@@ -26,6 +26,12 @@ fn change_file(path: Str, from: Str, to: Str) {
 
 fn add_row(name: Str, row: Str) { io.append_lines("case/{name}", "{row}\n") }
 
+// Removes every row whose first cells are these.
+fn remove_rows(name: Str, cells: Str) {
+  rows = io.read_text("case/{name}").lines().filter(row => not row.starts_with("{cells},"))
+  write_file("case/{name}", rows.join("\n") + "\n")
+}
+
 fn refused(message: Str) -> CommandResult {
   CommandResult { exit_code: 1, stderr: "warranty: {message}\n" }
 }
@@ -503,5 +509,24 @@ test "whatever happens to settlements/, nothing is issued that doesn't follow th
     kept = archive.last_number("case")
     expect clerk.settle() == 1
     expect archive.last_number("case") == kept
+  })
+}
+
+test "claims that were lost aren't credited" with scenarios {
+  with_example(() => {
+    expect run_command(issue_first).exit_code == 0
+    remove_rows("claims.csv", "C4")
+    remove_rows("claims.csv", "C5")
+    expect run_command(issue_second).exit_code == 1
+    expect read_file("case/settlements/2.json") is none
+  })
+}
+
+test "an appeal that was lost doesn't revive the verdict that it overturned" with scenarios {
+  with_example(() => {
+    settle_twice_with_p4_overturned()
+    remove_rows("verdicts.csv", "P4,2")
+    expect run_command("settle case --after 2 --billed 1093.94").exit_code == 1
+    expect read_file("case/settlements/3.json") is none
   })
 }
