@@ -4,6 +4,7 @@ import json
 import server/scenarios {
   CommandResult, check_all_or_nothing, check_concurrent, read_file, run_command, write_file,
 }
+import ./warranty/sampling { Finding, Status }
 import ./warranty/shares { Money }
 
 const example = embed "../example/"
@@ -528,5 +529,65 @@ test "an appeal that was lost doesn't revive the verdict that it overturned" wit
     remove_rows("verdicts.csv", "P4,2")
     expect run_command("settle case --after 2 --billed 1093.94").exit_code == 1
     expect read_file("case/settlements/3.json") is none
+  })
+}
+
+// An export may have a claim and a part for each of these ids, and a verdict for each of three
+// revisions.
+const ids = ["2", "10", "1"]
+
+data Export { claims: [Repair?; 3], parts: [Returned?; 3] }
+data Returned { place: Place, status: Status, findings: [Finding?; 3] }
+
+fn Export.write(self) {
+  write_file("case/claims.csv", "id,market,month,cost\n")
+  write_file("case/samples.csv", "part,market,month,status\n")
+  write_file("case/verdicts.csv", "part,revision,finding\n")
+  for at, id in ids {
+    if @claims[at] is some(repair) { add_claim(id, repair) }
+
+    part = @parts[at] else continue
+    add_row("samples.csv", "{id},{part.place.market},{part.place.month},{part.status}")
+    for revision in [2, 3, 1] {
+      finding = part.findings[revision - 1] else continue
+      add_row("verdicts.csv", "{id},{revision},{finding}")
+    }
+  }
+}
+
+fn Export.dropped_since(self, earlier: Export) -> List<Text> {
+  var dropped = List<Text>()
+  for at, id in ids {
+    if earlier.claims[at] is not none and @claims[at] is none { dropped.push("claim {id}") }
+
+    was = earlier.parts[at] else continue
+    is_kept = match (@parts[at], was.findings.find_last_where(finding => finding is not none)) {
+      (none, _) => false
+      (some(_), none) => true
+      (some(part), some(highest)) => part.findings[highest..].any(finding => finding is not none)
+    }
+
+    if not is_kept { dropped.push("part {id}") }
+  }
+
+  dropped.sorted()
+}
+
+test "whatever the files change to, no drop is settled unless it's confirmed" (
+  earlier: Export,
+  today: Export,
+) with scenarios {
+  with_example(() => {
+    var clerk = Clerk {}
+    earlier.write()
+    expect clerk.settle() == 0
+
+    today.write()
+    dropped = today.dropped_since(earlier)
+    if dropped.is_empty() {
+      expect clerk.settle() == 0
+    } else {
+      expect clerk.settle() == 1 and archive.last_number("case") == 1
+    }
   })
 }
