@@ -115,7 +115,7 @@ The compiler also checks that the command has no way to replace or remove a file
 
 Checked on every run, for each earlier settlement that's read:
 - It has the next number.
-- No claim or group is listed twice, and every line has claims.
+- No claim, part or group is listed twice, and every line has claims.
 - Each line's portions follow from its cost and its share, and the costs' total isn't too large.
 - Its notes are in order, with no group twice, and follow from its portions and from the settlements before it.
 

@@ -17,6 +17,9 @@ pub type Finding = supplier | carmaker | no_fault_found
 // A sample that has a verdict and wasn't thrown out.
 pub data ValidSample { group: Group, is_supplier_fault: Bool }
 
+// A sampled part, valid or not, with its highest revision if it has a verdict.
+pub data Part { id: Name, revision: Revision? }
+
 internal fn find_valid(samples: [Sample], verdicts: [Verdict]) -> List<ValidSample> {
   claim if succeeds { result == valid_samples(samples, verdicts) }
   claim if fails refusal { justify(refusal, samples, verdicts) }
@@ -32,6 +35,15 @@ internal fn find_valid(samples: [Sample], verdicts: [Verdict]) -> List<ValidSamp
       group: sample.group,
       is_supplier_fault: standing[sample.part].finding is :supplier,
     })
+}
+
+// Returns a Part for each sample, in order of id.
+internal fn list_parts(samples: [Sample], verdicts: [Verdict]) -> List<Part> {
+  latest = latest_verdicts(verdicts)
+  var parts =
+    samples.map(sample => Part { id: sample.part, revision: latest.get(sample.part)?.revision })
+  parts.sort_by(part => part.id[..])
+  parts
 }
 
 fn check_parts(samples: [Sample], verdicts: [Verdict]) {
@@ -54,7 +66,7 @@ fn check_parts(samples: [Sample], verdicts: [Verdict]) {
   }
 }
 
-// Returns each part's latest verdict.
+// Returns each part's latest verdict, and refuses a tie.
 fn standing_verdicts(verdicts: [Verdict]) -> Map<Name, Verdict> {
   claim if fails refusal {
     refusal is :repeated_verdict(part, revision) and are_tied(verdicts, part, revision)
@@ -80,6 +92,10 @@ fn standing_verdicts(verdicts: [Verdict]) -> Map<Name, Verdict> {
     fail Refusal.repeated_verdict(part, revision)
   }
 
+  latest_verdicts(verdicts)
+}
+
+fn latest_verdicts(verdicts: [Verdict]) -> Map<Name, Verdict> {
   var standing = Map<Name, Verdict>()
   for at, verdict in verdicts {
     invariant every part, latest in standing { latest.part == part and verdicts.has(latest) }

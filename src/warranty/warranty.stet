@@ -9,14 +9,19 @@ import ./groups { Group }
 import ./notes { Balances, Note, balance, net_change, notes_between }
 import ./refusals { Refusal }
 import ./repeats { first_repeat }
-import ./sampling { Sample, Verdict }
+import ./sampling { Part, Sample, Verdict }
 import ./shares { Cost, Money }
 
 // All that's known today, including what earlier settlements covered.
 pub data Facts { claims: List<Claim>, samples: List<Sample>, verdicts: List<Verdict> }
 
 // The lines restate every group in full, and the notes have what changed since the last settlement.
-pub data Settlement { number: Int, notes: List<Note>, lines: List<Line> }
+pub data Settlement {
+  number: Int,
+  notes: List<Note>,
+  lines: List<Line>,
+  parts: List<Part> = [],  // Earlier builds saved none.
+}
 
 pub Settlement is Json { is_saved = true }
 
@@ -130,6 +135,7 @@ pub fn Ledger.settle(self, contract: Contract, facts: Facts) -> Settlement fails
     number: @next_number(),
     notes: notes_between(@balances, supplier_portions(lines)),
     lines,
+    parts: sampling.list_parts(facts.samples, facts.verdicts),
   }
 }
 
@@ -165,6 +171,9 @@ pub fn Ledger.record(edit self, settlement: Settlement) fails Refusal {
   expected = @next_number()
   if settlement.number != expected { fail Refusal.out_of_sequence(expected, settlement.number) }
   if not are_consistent(settlement.lines) { fail Refusal.inconsistent_settlement(expected) }
+  if first_repeat(settlement.parts, part => part.id[..]) is not none {
+    fail Refusal.inconsistent_settlement(expected)
+  }
 
   owed = supplier_portions(settlement.lines)
   due = notes_between(@balances, owed)
@@ -231,6 +240,7 @@ pub spec fn Facts.justify(self, refusal: Refusal, contract: Contract) -> Bool {
 pub spec fn Ledger.accepts(self, settlement: Settlement) -> Bool {
   settlement.number == @last_number + 1
     and costs.are_sound(settlement.lines)
+    and settlement.parts.all_distinct(part => part.id)
     and notes.are_in_order(settlement.notes)
     and @is_squared_by(settlement)
 }

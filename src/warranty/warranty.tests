@@ -74,6 +74,21 @@ test "a group that has samples and no claims gets no line, but still counts in p
   expect lines.map(line => "{line.group} {line.portions.supplier}") == ["DE 2026-01 450.00"]
 }
 
+test "a settlement lists every part, valid or not, with its highest revision" {
+  var facts = example_facts()
+  facts.samples[0].status = :thrown_out
+  facts.samples.push(Sample { part: "P10", group: group("US 2026-03") })
+  facts.verdicts.insert(0, Verdict { part: "P1", revision: 4, finding: :carmaker })
+
+  parts = Ledger.new().settle(example_contract(), facts).parts
+  expect parts.size == 8
+  expect parts[..3] == [
+    Part { id: "P0", revision: 1 },
+    Part { id: "P1", revision: 4 },
+    Part { id: "P10", revision: none },
+  ]
+}
+
 test "a claim or a sample has to be from one of the contract's markets" {
   var facts = example_facts()
   if each(true, false) {
@@ -114,6 +129,7 @@ type Damage =
   | wrong_cost
   | wrong_portion
   | repeated_group
+  | repeated_part
   | huge_total
   | cost_without_claims
   | empty_group
@@ -135,6 +151,7 @@ test "an earlier settlement that doesn't add up is refused" {
     :wrong_cost => first.lines[0].cost += 0.01
     :wrong_portion => first.lines[0].portions.carmaker += 0.01
     :repeated_group => first.lines.push(unbilled)
+    :repeated_part => first.parts.push(Part { id: "P0", revision: none })
     :cost_without_claims => first.lines[0].claims.clear()
     :empty_group => first.lines.push(Line { ..unbilled, group: group("US 2026-01"), claims: [] })
     :offsetting_notes => {
