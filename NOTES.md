@@ -5,7 +5,6 @@
 2. **What if the contract's last pool is still too small?** The group takes the contract's fallback percentage. If the contract has none, the whole settlement is refused, since any share would be made up.
 3. **Who pays for "no fault found"?** The carmaker. The part is a valid sample that wasn't found to be the supplier's fault.
 4. **Where is money rounded?** Once for each group, to the nearest cent, and the supplier pays an exact half cent. Portions aren't worked out for single claims.
-5. **Should rows that disappear be confirmed?** Taken as no: a claim that's left out is credited back, and a part whose appeal is left out goes back to its earlier verdict. So an export that lost rows, as when it's cut short between two, is settled with no warning. The alternative is to refuse a settlement that drops claims unless it's confirmed. For verdicts, that would take a change to what's saved.
 
 ## Rules that must always hold
 1. Every claim belongs to exactly one group in each settlement.
@@ -17,6 +16,8 @@
 7. A settlement has a line only for a group that has claims, and at most one note for each group.
 8. A settlement is only refused for a reason that's true, and one that's made can always be recorded next.
 9. A settlement that's issued has the number after `--after`, and `--billed` plus its debit notes less its credit notes is exactly what the supplier owes now.
+10. No settlement drops a claim or a part unless `--dropped` confirms exactly how many.
+11. The checks for rules 9 and 10 never refuse a run whose number, amount and count are right.
 
 ## Other rules
 - A sample that awaits its verdict isn't valid yet. One that's thrown out stays out, whatever verdicts follow, until its status is changed back.
@@ -30,4 +31,6 @@
 - An earlier settlement that fails its checks stops `preview` and `settle`, and `show` of that one or a later one, until its file is restored.
 - A case with no settlements/ is a new one. If settlements/ is there but can't be listed, or is a link that leads nowhere, `preview` and `settle` are refused.
 - `--after` and `--billed` are checked after the earlier settlements are read, and before the contract and the CSV files are.
+- A new part or revision that changes no line isn't issued by itself. So parts go uncompared after a settlement from an earlier build, until something else is issued.
+- `preview` takes no `--dropped`. It shows a control character in a dropped id as U+FFFD, so that each takes one line.
 - If two runs try to issue the same settlement, one of them is refused.

@@ -38,7 +38,7 @@ FR 2026-01  credit   17.89
 The supplier gets back 417.89.
 ```
 
-A case's folder has four files, as [example/](example) does. **They hold everything to date, and not just what's new:** a claim that's left out is credited back. So check the totals with `preview` first, since an export that has lost rows isn't noticed.
+A case's folder has four files, as [example/](example) does. **They hold everything to date, and not just what's new:** a claim that's left out is credited back, once you've confirmed that.
 
 | File | Holds |
 |-|-|
@@ -53,6 +53,15 @@ A pooling step has an `area` (`market`, `region` or `all_markets`) and a calenda
 `settle` always needs `--after N --billed AMOUNT`. N is the last settlement that you sent out, or 0. AMOUNT is all your debit notes less all your credit notes so far, written as a cost is. **Take both from what you sent out, and never from the folder** or from a refusal's message, or the folder is only compared with itself.
 
 Unless both agree exactly with settlements/, the run is refused, even if nothing has changed. If a settlement was lost or edited, restore its file. `preview` takes both options or neither, and checks them in the same way.
+
+### Confirming what was dropped
+Today's files are compared with the ones that the newest settlement was made from.
+- A claim is dropped if its id is gone. A new cost, market or month is no drop.
+- A part, valid or not, is dropped if it's gone from samples.csv, or if it had a verdict and now has none with that highest revision or a higher one. Throwing a sample out is no drop.
+
+`preview` ends with a line for each, such as `Dropped claim C4` or `Dropped part P4`. `settle` is refused unless `--dropped K`, which is 0 if left out, is exactly how many there are. A confirmed drop is issued even if no line changes, so you confirm it only once.
+
+**The loss of a row that no issued settlement has seen isn't noticed.** Settlements from before `--dropped` existed don't keep their parts, so after one of those only claims are compared.
 
 ### Failures and speed
 The exit code is 1 if input is refused or a file can't be read or saved, 2 for a wrong command line, and 3 if the report couldn't be printed. It's safe to run `settle` again after a failure, with the same options. If the first run did issue its settlement, the second is refused, and `show` prints the one that you have yet to send out.
@@ -90,7 +99,19 @@ fn main() {
 }
 ```
 
-`Ledger.settle` trusts the settlements that you recorded. Before you issue its answer, check them with `ledger.check_books(Books { last_number, billed })`.
+`Ledger.settle` trusts the settlements and the facts that it's given. Before you issue its answer, make the command's two checks, which also fail with a `Refusal`:
+
+```stet
+import acme/warranty { Ledger, Settlement }
+import acme/warranty/books { Books }
+import acme/warranty/drops
+
+// `sent` comes from your own books, and `newest` is the last settlement that the ledger recorded.
+fn check(ledger: Ledger, sent: Books, newest: Settlement?, next: Settlement, confirmed: Int) {
+  ledger.check_books(sent)
+  drops.between(newest, next).confirm(confirmed)
+}
+```
 
 ## What's proved, and what's only tested
 

@@ -1,11 +1,13 @@
 // A small command that drives the library in warranty/.
 
 import cli
+import error
 import io
 import ./archive
 import ./inputs { CostCell }
 import ./report
 import ./warranty/books { Books }
+import ./warranty/drops
 import ./warranty/warranty { Ledger, Settlement }
 
 // A settlement that has been issued is never changed or replaced.
@@ -33,13 +35,17 @@ data PreviewOptions {
 } where (after is none) == (billed is none), "give both --after and --billed, or neither"
 
 data SettleOptions {
-  after: Count,      // the last settlement that you sent out, or 0
-  billed: CostCell,  // all the debit notes that you sent out, less all the credit notes
+  after: Count,        // the last settlement that you sent out, or 0
+  billed: CostCell,    // all the debit notes that you sent out, less all the credit notes
+  dropped: Count = 0,  // how many claims and parts preview lists as dropped
 }
 
 Command is cli.Cli
 PreviewOptions is cli.Cli { after as "--after N", billed as "--billed AMOUNT" }
-SettleOptions is cli.Cli { after as "--after N", billed as "--billed AMOUNT" }
+
+SettleOptions is cli.Cli {
+  after as "--after N", billed as "--billed AMOUNT", dropped as "--dropped K"
+}
 
 fn PreviewOptions.sent(self) -> Books? {
   Books { last_number: try @after, billed: (try @billed).amount }
@@ -59,6 +65,7 @@ fn preview(folder: Path, options: PreviewOptions) -> Text {
 
   next = next_settlement(folder, history.ledger)
   "Preview of settlement {next.number}, not issued\n\n{report.describe(next)}"
+    + report.describe_drops(drops.between(history.latest, next))
 }
 
 fn settle(folder: Path, options: SettleOptions) -> Text {
@@ -78,7 +85,13 @@ fn settle(folder: Path, options: SettleOptions) -> Text {
   history.ledger.check_books(options.sent())
 
   next = next_settlement(folder, history.ledger)
-  if history.latest is some(latest) and latest.lines == next.lines {
+  dropped = drops.between(history.latest, next)
+  dropped.confirm(options.dropped) catch refusal {
+    fail error.other("{refusal}. Run preview to list what's dropped, and confirm it with --dropped")
+  }
+
+  // A drop is issued even if no line changes, so that it only has to be confirmed once.
+  if dropped.count() == 0 and history.latest is some(latest) and latest.lines == next.lines {
     archive.sync(folder)
     return "Nothing has changed since settlement {latest.number}.\n"
   }

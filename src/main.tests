@@ -231,7 +231,7 @@ test "the largest total is debited and credited, and a cent more is refused" wit
       == "Settlement 2: The supplier pays 0.00."
 
     write_file("case/claims.csv", "id,market,month,cost\n")
-    expect settle_in_brief("--after 2 --billed {largest}")
+    expect settle_in_brief("--after 2 --billed {largest} --dropped 1")
       == "Settlement 3: The supplier gets back {largest}."
   })
 }
@@ -252,7 +252,7 @@ test "a change that moves no money is still put on record" with scenarios {
   with_example(() => {
     expect run_command(issue_first).exit_code == 0
     change_file("case/claims.csv", "C1", "C9")
-    report = run_command(issue_second).stdout
+    report = run_command("{issue_second} --dropped 1").stdout
     expect report.starts_with("Settlement 2\n")
       and report.ends_with("There are no debit or credit notes.\n")
   })
@@ -367,6 +367,10 @@ test "a number or an amount that's missing, negative or malformed is a wrong com
       expect run_command("{command} case --after 0 --billed={billed}").exit_code == 2
     }
 
+    for dropped in ["-1", "0.0", "all", ""] {
+      expect run_command("{issue_first} --dropped={dropped}").exit_code == 2
+    }
+
     expect run_command("settle case").exit_code == 2
     expect not io.exists("case/settlements")
   })
@@ -437,8 +441,8 @@ data Clerk { sent: Int = 0, billed: Money = 0 }
 fn amount(text: Str) -> Money { Money.read(text) else panic("that isn't an amount") }
 
 // Returns the exit code. Whatever is issued has to follow on from the books.
-fn Clerk.settle(edit self) -> Int {
-  outcome = run_command("settle case --after {@sent} --billed {@billed}")
+fn Clerk.settle(edit self, options: Str = "") -> Int {
+  outcome = run_command("settle case --after {@sent} --billed {@billed} {options}")
   if not outcome.stdout.starts_with("Settlement") { return outcome.exit_code }
 
   @sent += 1
@@ -513,13 +517,42 @@ test "whatever happens to settlements/, nothing is issued that doesn't follow th
   })
 }
 
-test "claims that were lost aren't credited" with scenarios {
+fn unconfirmed(claims: Int, parts: Int, confirmed: Int) -> CommandResult {
+  refused(
+    "{claims + parts} dropped (claims: {claims}, parts: {parts}), but {confirmed} confirmed. "
+      + "Run preview to list what's dropped, and confirm it with --dropped"
+  )
+}
+
+test "claims that were lost aren't credited until they're confirmed" with scenarios {
   with_example(() => {
     expect run_command(issue_first).exit_code == 0
     remove_rows("claims.csv", "C4")
     remove_rows("claims.csv", "C5")
-    expect run_command(issue_second).exit_code == 1
+    expect run_command("preview case").stdout.ends_with("""
+      The supplier gets back 525.25.
+
+      Dropped claim C4
+      Dropped claim C5
+
+      """)
+
+    expect run_command(issue_second) == unconfirmed(2, 0, 0)
+    expect run_command("{issue_second} --dropped 1") == unconfirmed(2, 0, 1)
+    expect run_command("{issue_second} --dropped 3") == unconfirmed(2, 0, 3)
     expect read_file("case/settlements/2.json") is none
+
+    expect run_command("{issue_second} --dropped 2").stdout.ends_with("""
+      FR 2026-01  credit  125.25
+      US 2026-03  credit  400.00
+
+      The supplier gets back 525.25.
+
+      """)
+
+    expect run_command("settle case --after 2 --billed 700")
+      == CommandResult { stdout: "Nothing has changed since settlement 2.\n" }
+    expect run_command("settle case --after 2 --billed 700 --dropped 2") == unconfirmed(0, 0, 2)
   })
 }
 
@@ -527,8 +560,96 @@ test "an appeal that was lost doesn't revive the verdict that it overturned" wit
   with_example(() => {
     settle_twice_with_p4_overturned()
     remove_rows("verdicts.csv", "P4,2")
-    expect run_command("settle case --after 2 --billed 1093.94").exit_code == 1
+    expect run_command("preview case").stdout.ends_with(".\n\nDropped part P4\n")
+    expect run_command("settle case --after 2 --billed 1093.94") == unconfirmed(0, 1, 0)
     expect read_file("case/settlements/3.json") is none
+
+    expect settle_in_brief("--after 2 --billed 1093.94 --dropped 1")
+      == "Settlement 3: The supplier pays 131.31."
+  })
+}
+
+test "a replaced verdict, a thrown-out sample and a corrected claim aren't drops" with scenarios {
+  with_example(() => {
+    expect run_command(issue_first).exit_code == 0
+    change_file("case/verdicts.csv", "P4,1,supplier", "P4,2,carmaker")
+    change_file("case/samples.csv", "P3,DE,2026-01,accepted", "P3,DE,2026-01,thrown_out")
+    change_file("case/claims.csv", "C3,DE,2026-02,400.00", "C3,DE,2026-01,300.00")
+    expect run_command(issue_second).stdout.ends_with("""
+      DE 2026-01  credit  200.00
+      DE 2026-02  credit  100.00
+      FR 2026-01  credit   17.89
+
+      The supplier gets back 317.89.
+
+      """)
+  })
+}
+
+test "a drop that changes no line is issued, so that it's confirmed only once" with scenarios {
+  with_example(() => {
+    add_row("samples.csv", "P9,US,2026-03,accepted")
+    expect run_command(issue_first).exit_code == 0
+    remove_rows("samples.csv", "P9")
+    expect run_command(issue_second) == unconfirmed(0, 1, 0)
+    expect settle_in_brief("--after 1 --billed 1225.25 --dropped 1")
+      == "Settlement 2: There are no debit or credit notes."
+    expect run_command("settle case --after 2 --billed 1225.25")
+      == CommandResult { stdout: "Nothing has changed since settlement 2.\n" }
+  })
+}
+
+test "a new part or revision that changes no line isn't issued" with scenarios {
+  with_example(() => {
+    expect run_command(issue_first).exit_code == 0
+    add_row("samples.csv", "P9,US,2026-03,accepted")
+    add_row("verdicts.csv", "P4,2,supplier")
+    expect run_command(issue_second)
+      == CommandResult { stdout: "Nothing has changed since settlement 1.\n" }
+  })
+}
+
+test "a part counts once, and not at all after an earlier build's settlement" with scenarios {
+  with_example(() => {
+    expect run_command(issue_first).exit_code == 0
+    is_earlier_build = each(false, true)
+    if is_earlier_build { write_file("case/settlements/1.json", first_settlement) }
+
+    remove_rows("claims.csv", "C5")
+    remove_rows("samples.csv", "P8")
+    remove_rows("verdicts.csv", "P8")
+    (parts, listed) = if is_earlier_build { (0, "") } else { (1, "Dropped part P8\n") }
+    expect run_command("preview case").stdout.ends_with(".\n\nDropped claim C5\n{listed}")
+    expect run_command(issue_second) == unconfirmed(1, parts, 0)
+    expect run_command("{issue_second} --dropped {1 + parts}").stdout.ends_with("""
+      FR 2026-01  credit   17.89
+      US 2026-03  credit  400.00
+
+      The supplier gets back 417.89.
+
+      """)
+  })
+}
+
+test "any other refusal comes before the one for drops" with scenarios {
+  with_example(() => {
+    expect run_command("{issue_first} --dropped 1") == unconfirmed(0, 0, 1)
+    expect run_command(issue_first).exit_code == 0
+    remove_rows("claims.csv", "C5")
+    expect run_command(issue_first) == books_differ(0, 0, 1, 1225.25)
+
+    remove_rows("samples.csv", "P8")
+    expect run_command(issue_second)
+      == refused("part P8 has a verdict, but isn't among the samples")
+  })
+}
+
+test "a dropped id takes one line, whatever it holds" with scenarios {
+  with_example(() => {
+    change_file("case/claims.csv", "C1", "\"C 1\nü\"")
+    expect run_command(issue_first).exit_code == 0
+    change_file("case/claims.csv", "\"C 1\nü\"", "C1")
+    expect run_command("preview case").stdout.ends_with(".\n\nDropped claim C 1\u{fffd}ü\n")
   })
 }
 
@@ -584,10 +705,14 @@ test "whatever the files change to, no drop is settled unless it's confirmed" (
 
     today.write()
     dropped = today.dropped_since(earlier)
-    if dropped.is_empty() {
-      expect clerk.settle() == 0
-    } else {
+    listed = run_command("preview case").stdout
+    expect listed.lines().filter_map(line => copy line.strip_prefix("Dropped ")) == dropped
+    expect clerk.settle("--dropped {dropped.size + 1}") == 1
+    if not dropped.is_empty() {
       expect clerk.settle() == 1 and archive.last_number("case") == 1
+      expect clerk.settle("--dropped {dropped.size}") == 0 and clerk.sent == 2
     }
+
+    expect clerk.settle() == 0
   })
 }

@@ -1,13 +1,30 @@
 // Lays out a settlement for people to read.
 
+import printf
 import unicode
 import ./warranty/costs { Line }
+import ./warranty/drops { Drops }
 import ./warranty/notes { Note }
 import ./warranty/pooling { Basis }
 import ./warranty/warranty { Settlement }
 
 pub fn describe(settlement: Settlement) -> Text {
   "{describe_lines(settlement.lines)}\n{describe_notes(settlement.notes)}"
+}
+
+pub fn describe_drops(dropped: Drops) -> Text {
+  if dropped.count() == 0 { return "" }
+
+  var text = "\n"
+  for id in dropped.claims {
+    text.add("Dropped claim {printf.replace_control_chars(id)}\n")
+  }
+
+  for id in dropped.parts {
+    text.add("Dropped part {printf.replace_control_chars(id)}\n")
+  }
+
+  text
 }
 
 fn describe_lines(lines: [Line]) -> Text {

@@ -52,3 +52,15 @@ test "$("$PROGRAM" settle case --after 2 --billed 0)" = "Nothing has changed sin
 
 "$PROGRAM" show case 1 > shown
 cmp first shown
+
+# Losing every row is refused, and preview lists them all.
+for name in claims samples verdicts; do
+  head -n 1 case/$name.csv > header
+  mv header case/$name.csv
+done
+
+dropped=$("$PROGRAM" preview case | grep -c '^Dropped ')
+test "$dropped" -eq $((claims + 50000))
+"$PROGRAM" settle case --after 2 --billed 0 2>&1 | grep -q "^warranty: $dropped dropped"
+"$PROGRAM" settle case --after 2 --billed 0 --dropped "$dropped" > third
+test "$(head -n 1 third)" = "Settlement 3"

@@ -110,11 +110,14 @@ fn Batch.line(self, basis: Basis) -> Line {
 internal fn repeats_a_claim(lines: [Line]) -> Bool {
   claim result == not listed_ids(lines).all_distinct(id => id)
 
-  // The ids are borrowed, since copying them takes longer than reading the settlement did.
-  ids = lines.flat_map(line => line.claims.map(id => id[..]))
-  prove ids == listed_ids(lines)
+  first_repeat(borrow_ids(lines), id => id) is not none
+}
 
-  first_repeat(ids, id => id) is not none
+// The ids are borrowed, since copying them takes longer than reading the settlement did.
+internal fn borrow_ids(lines: [Line]) -> List<Str> {
+  claim result == listed_ids(lines)
+
+  lines.flat_map(line => line.claims.map(id => id[..]))
 }
 
 // Whether the refusal says something that's true of these claims.

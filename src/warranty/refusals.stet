@@ -15,6 +15,7 @@ pub type Refusal =
   | out_of_sequence(expected: Int, found: Int)
   | inconsistent_settlement(number: Int)
   | books_differ(given: Books, kept: Books)
+  | unconfirmed_drops(claims: Size, parts: Size, confirmed: Int)
 
 pub Refusal is Shown {
   fn text(self) -> LogLine {
@@ -33,6 +34,8 @@ pub Refusal is Shown {
         "settlement {number} doesn't add up, or doesn't follow from the ones before it"
       :books_differ(given, kept) =>
         "your books end at {given}, but the settlements that are kept end at {kept}"
+      :unconfirmed_drops(claims, parts, confirmed) =>
+        "{claims + parts} dropped (claims: {claims}, parts: {parts}), but {confirmed} confirmed"
     }
   }
 }

@@ -20,6 +20,11 @@ pub data ValidSample { group: Group, is_supplier_fault: Bool }
 // A sampled part, valid or not, with its highest revision if it has a verdict.
 pub data Part { id: Name, revision: Revision? }
 
+internal fn Part.is_as_recent_as(self, earlier: Part) -> Bool {
+  highest = earlier.revision else return true
+  @revision is some(revision) and revision >= highest
+}
+
 internal fn find_valid(samples: [Sample], verdicts: [Verdict]) -> List<ValidSample> {
   claim if succeeds { result == valid_samples(samples, verdicts) }
   claim if fails refusal { justify(refusal, samples, verdicts) }

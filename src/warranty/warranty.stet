@@ -232,7 +232,8 @@ pub spec fn Facts.justify(self, refusal: Refusal, contract: Contract) -> Bool {
       sampling.justify(refusal, @samples, @verdicts)
     :repeated_claim(_) | :costs_too_large | :no_share(_) =>
       costs.justify(refusal, contract, @claims, sampling.valid_samples(@samples, @verdicts))
-    :out_of_sequence(_, _) | :inconsistent_settlement(_) | :books_differ(_, _) => false
+    :out_of_sequence(_, _) | :inconsistent_settlement(_) => false
+    :books_differ(_, _) | :unconfirmed_drops(_, _, _) => false
   }
 }
 
