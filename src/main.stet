@@ -8,6 +8,7 @@ import ./inputs { CostCell }
 import ./report
 import ./warranty/books { Books }
 import ./warranty/drops
+import ./warranty/notes
 import ./warranty/warranty { Ledger, Settlement }
 
 // A settlement that has been issued is never changed or replaced.
@@ -74,6 +75,16 @@ fn settle(folder: Path, options: SettleOptions) -> Text {
   claim if succeeds {
     archive.add returned _ or (last Ledger.settle returned settled and settled.notes.is_empty())
   }
+
+  // What's issued follows on from the user's books, whatever settlements/ holds.
+  claim before archive.add(_, issued) {
+    issued.number == options.after + 1
+      and options.billed.amount + notes.net_total(issued.notes)
+        == issued.lines.sum(line => line.portions.supplier)
+  }
+
+  // A run that was killed may have left its settlement unsynced.
+  claim if succeeds { archive.add returned _ or archive.sync returned _ }
 
   // The ledger is read before the facts, so that a slow run can't follow another's settlement with
   // older facts.

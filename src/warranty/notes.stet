@@ -34,9 +34,15 @@ internal fn notes_between(billed: Balances, owed: Balances) -> List<Note> {
     balance(billed, note.group) + note.change() == balance(owed, note.group)
   }
 
+  claim billed.values().sum() + net_total(result) == owed.values().sum()
   claim are_in_order(result)
 
   groups = Set.of(billed.keys() + owed.keys()).keys().sorted()
+  prove groups.all_distinct(group => group)
+  prove every j in 0..groups.size {
+    every i in 0..j { groups[i] < groups[j] }
+  }
+
   var notes = List<Note>()
   for at, group in groups {
     invariant every other: Group {
@@ -44,6 +50,9 @@ internal fn notes_between(billed: Balances, owed: Balances) -> List<Note> {
         == if groups[..at].has(other) { balance(owed, other) - balance(billed, other) } else { 0 }
     }
 
+    invariant net_total(notes)
+      == groups[..at].sum(each => balance(owed, each))
+        - groups[..at].sum(each => balance(billed, each))
     invariant are_in_order(notes)
     invariant every note in notes { groups[..at].has(note.group) }
 
@@ -56,6 +65,8 @@ internal fn notes_between(billed: Balances, owed: Balances) -> List<Note> {
     })
   }
 
+  proof balances_add_up(billed, groups)
+  proof balances_add_up(owed, groups)
   notes
 }
 
@@ -64,6 +75,11 @@ pub spec fn net_change(notes: [Note], group: Group) -> Money {
   notes
     .filter(note => note.group == group)
     .sum(note => if note.kind is :debit { note.amount } else { -note.amount })
+}
+
+// All debits less all credits.
+pub spec fn net_total(notes: [Note]) -> Money {
+  notes.sum(note => if note.kind is :debit { note.amount } else { -note.amount })
 }
 
 // Whether the notes are in order of market and month, with no group twice.

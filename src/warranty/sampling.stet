@@ -27,6 +27,7 @@ internal fn Part.is_as_recent_as(self, earlier: Part) -> Bool {
 
 internal fn find_valid(samples: [Sample], verdicts: [Verdict]) -> List<ValidSample> {
   claim if succeeds { result == valid_samples(samples, verdicts) }
+  claim if succeeds { samples.all_distinct(sample => sample.part) }
   claim if fails refusal { justify(refusal, samples, verdicts) }
   claim if succeeds {
     every refusal: Refusal { not justify(refusal, samples, verdicts) }
@@ -44,6 +45,9 @@ internal fn find_valid(samples: [Sample], verdicts: [Verdict]) -> List<ValidSamp
 
 // Returns a Part for each sample, in order of id.
 internal fn list_parts(samples: [Sample], verdicts: [Verdict]) -> List<Part> {
+  proved require samples.all_distinct(sample => sample.part)
+  claim result.all_distinct(part => part.id)
+
   latest = latest_verdicts(verdicts)
   var parts =
     samples.map(sample => Part { id: sample.part, revision: latest.get(sample.part)?.revision })
@@ -53,6 +57,7 @@ internal fn list_parts(samples: [Sample], verdicts: [Verdict]) -> List<Part> {
 
 fn check_parts(samples: [Sample], verdicts: [Verdict]) {
   claim if fails refusal { justify(refusal, samples, verdicts) }
+  claim if succeeds { samples.all_distinct(sample => sample.part) }
   claim if succeeds {
     every part: Name {
       not justify(:repeated_sample(part), samples, verdicts)
@@ -101,6 +106,11 @@ fn standing_verdicts(verdicts: [Verdict]) -> Map<Name, Verdict> {
 }
 
 fn latest_verdicts(verdicts: [Verdict]) -> Map<Name, Verdict> {
+  claim every part, latest in result { latest.part == part and verdicts.has(latest) }
+  claim every verdict in verdicts {
+    result.get(verdict.part) is some(latest) and latest.revision >= verdict.revision
+  }
+
   var standing = Map<Name, Verdict>()
   for at, verdict in verdicts {
     invariant every part, latest in standing { latest.part == part and verdicts.has(latest) }

@@ -116,6 +116,12 @@ pub fn Ledger.settle(self, contract: Contract, facts: Facts) -> Settlement fails
   claim if succeeds { @is_squared_by(result) }
   claim if succeeds and @has_billed(result.lines) { result.notes.is_empty() }
 
+  // The same goes for the total, which is what `check_books` compares.
+  claim if succeeds {
+    @total_billed + notes.net_total(result.notes)
+      == result.lines.sum(line => line.portions.supplier)
+  }
+
   // No group gets two notes, so a debit is never offset by a credit.
   claim if succeeds { result.notes.all_distinct(note => note.group) }
 
@@ -163,6 +169,10 @@ pub fn Ledger.record(edit self, settlement: Settlement) fails Refusal {
     }
   }
 
+  claim if succeeds {
+    @total_billed == old @total_billed + notes.net_total(settlement.notes)
+  }
+
   claim if succeeds { @has_billed(settlement.lines) }
 
   claim never panics except [Ledger.next_number]
@@ -185,6 +195,7 @@ pub fn Ledger.record(edit self, settlement: Settlement) fails Refusal {
 
   if settlement.notes != due { fail Refusal.inconsistent_settlement(expected) }
 
+  proof sum_le(settlement.lines, line => line.portions.supplier.units, line => line.cost.units)
   total_billed = settlement.lines.sum(line => line.portions.supplier)
   self = Ledger { last_number: expected, total_billed, balances: owed }
 }
@@ -210,10 +221,12 @@ fn are_consistent(lines: [Line]) -> Bool {
 fn supplier_portions(lines: [Line]) -> Balances {
   proved require lines.all_distinct(line => line.group)
   claim every group: Group { balance(result, group) == supplier_owes(lines, group) }
+  claim result.values().sum() == lines.sum(line => line.portions.supplier)
 
   var owed: Balances = Map()
   for at, line in lines {
     invariant every group: Group { balance(owed, group) == supplier_owes(lines[..at], group) }
+    invariant owed.values().sum() == lines[..at].sum(each => each.portions.supplier)
 
     proof filter_none(lines[..at], earlier => earlier.group == line.group)
     owed.get_or_insert(line.group, 0) += line.portions.supplier

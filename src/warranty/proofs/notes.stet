@@ -25,3 +25,15 @@ proof fn has_note_for_change(notes: [Note], note: Note) {
     filter_none(earlier, each => each.group == last.group)
   }
 }
+
+// Adding up the balances of enough groups, each once, gives the total.
+proof fn balances_add_up(balances: Balances, groups: [Group]) {
+  require groups.all_distinct(group => group)
+  require every group, _ in balances { groups.has(group) }
+  claim groups.sum(group => balance(balances, group)) == balances.values().sum()
+
+  present = groups.filter(group => balances.has(group))
+  prove is_permutation(present, balances.keys())
+  filter_sum(groups, group => balances.has(group), group => balance(balances, group).units)
+  permutation_sum(present, balances.keys(), group => balance(balances, group).units)
+}
