@@ -128,9 +128,16 @@ Proved about refusals:
 - `Ledger.record` accepts a settlement just when it passes the checks below. Otherwise it says whether the number or the contents are wrong, and leaves the ledger as it was.
 - Both calls always end, and neither panics short of 2^63 - 1 settlements. The proofs don't cover running out of memory.
 
+Proved about the library's two checks:
+- `Ledger.check_books` passes just when the number is the last that was recorded, and the amount is all the recorded debit notes less the credit notes.
+- Given two settlements that `Ledger.settle` made, `drops.between` finds just the claims and parts that were dropped between their facts. `confirm` passes just when it's given their exact count.
+
 Proved about the command:
 - `settle` saves just what `Ledger.settle` returned, and only if it can be recorded after the settlements that were read. The JSON that it writes reads back as the same settlement.
 - If `settle` succeeds without issuing anything, the settlement that it worked out had no notes.
+- A settlement that's issued has the number after yours, and your amount plus its debit notes less its credit notes is exactly what the supplier owes now.
+- It drops exactly as many of the newest settlement's claims and parts as you confirmed. If you confirm any, and the run succeeds, a settlement is issued.
+- A `settle` whose number, amount and count are right fails only over its files or its facts, and never over these checks.
 
 The compiler also checks that the command has no way to replace or remove a file, and that `preview` writes none.
 
@@ -140,10 +147,11 @@ Checked on every run, for each earlier settlement that's read:
 - Each line's portions follow from its cost and its share, and the costs' total isn't too large.
 - Its notes are in order, with no group twice, and follow from its portions and from the settlements before it.
 
-A settlement doesn't keep the facts or the contract that it was made from, so **an edit that passes these checks and keeps its supplier's total isn't noticed.**
+A settlement doesn't keep the facts or the contract that it was made from, so **an edit that passes these checks and keeps its supplier's total isn't noticed.** It could still shift an amount from one group to another, or hide a drop by removing an id.
 
 Only tested:
-- Reading the contract and the CSV files, handing them to the library, and finding and reading the files in settlements/, including one from an earlier build.
+- Reading the command line, the contract and the CSV files, handing them to the library, and finding and reading the files in settlements/, including one from an earlier build.
+- That `preview` makes the same check of your books, and lists the drops in order. That wrong books are refused even if nothing has changed.
 - The printed report, the wording of refusals, and the exit codes.
 - That lines are in order of market and month, and that the order of the rows makes no difference to a settlement. Generated histories of claims and appeals are also compared with a separate, slow model.
 - That a kill, a power loss or two runs at once never issue half a settlement, or the same one twice.

@@ -33,6 +33,7 @@ pub fn last_number(folder: Path) -> Int {
 // claim.
 pub fn read(folder: Path, last: Int) -> History {
   claim if succeeds { result.ledger.last_number == max(last, 0) }
+  claim if succeeds { (result.latest?.number else 0) == result.ledger.last_number }
   claim if succeeds and result.latest is some(latest) {
     result.ledger.has_billed(latest.lines) and costs.are_sound(latest.lines)
   }

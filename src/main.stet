@@ -83,6 +83,28 @@ fn settle(folder: Path, options: SettleOptions) -> Text {
         == issued.lines.sum(line => line.portions.supplier)
   }
 
+  // It drops just as much as was confirmed, and no drop is left to be confirmed again.
+  claim before archive.add(_, issued) {
+    last archive.read returned history
+      and (history.latest?.number else 0) == options.after
+      and drops.count_between(history.latest, issued) == options.dropped
+  }
+
+  claim if succeeds and options.dropped > 0 { archive.add returned _ }
+
+  // A run whose number, amount and count are right only fails over its files or its facts.
+  claim succeeds
+    or archive.last_number failed _
+    or archive.read failed _
+    or next_settlement failed _
+    or archive.add failed _
+    or archive.sync failed _
+    or (last archive.read returned history
+      and (history.ledger.last_number != options.after
+        or history.ledger.total_billed != options.billed.amount
+        or (last Ledger.settle returned settled
+          and drops.count_between(history.latest, settled) != options.dropped)))
+
   // A run that was killed may have left its settlement unsynced.
   claim if succeeds { archive.add returned _ or archive.sync returned _ }
 

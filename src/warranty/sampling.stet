@@ -20,11 +20,6 @@ pub data ValidSample { group: Group, is_supplier_fault: Bool }
 // A sampled part, valid or not, with its highest revision if it has a verdict.
 pub data Part { id: Name, revision: Revision? }
 
-internal fn Part.is_as_recent_as(self, earlier: Part) -> Bool {
-  highest = earlier.revision else return true
-  @revision is some(revision) and revision >= highest
-}
-
 internal fn find_valid(samples: [Sample], verdicts: [Verdict]) -> List<ValidSample> {
   claim if succeeds { result == valid_samples(samples, verdicts) }
   claim if succeeds { samples.all_distinct(sample => sample.part) }
@@ -47,6 +42,7 @@ internal fn find_valid(samples: [Sample], verdicts: [Verdict]) -> List<ValidSamp
 internal fn list_parts(samples: [Sample], verdicts: [Verdict]) -> List<Part> {
   proved require samples.all_distinct(sample => sample.part)
   claim result.all_distinct(part => part.id)
+  claim are_parts_of(result, samples, verdicts)
 
   latest = latest_verdicts(verdicts)
   var parts =
@@ -165,6 +161,19 @@ pub spec fn valid_samples(samples: [Sample], verdicts: [Verdict]) -> [ValidSampl
       group: sample.group,
       is_supplier_fault: blames_supplier(verdicts, sample.part),
     })
+}
+
+// Whether these are just the sampled parts, each with its highest revision.
+pub spec fn are_parts_of(parts: [Part], samples: [Sample], verdicts: [Verdict]) -> Bool {
+  samples.all(sample => parts.any(part => part.id == sample.part)) and every part in parts {
+    samples.any(sample => sample.part == part.id) and part.has_highest_revision(verdicts)
+  }
+}
+
+spec fn Part.has_highest_revision(self, verdicts: [Verdict]) -> Bool {
+  highest = @revision else return not has_verdict(verdicts, @id)
+  verdicts.any(verdict => verdict.part == @id and verdict.revision == highest)
+    and verdicts.all(verdict => verdict.part != @id or verdict.revision <= highest)
 }
 
 spec fn are_tied(verdicts: [Verdict], part: Name, revision: Int) -> Bool {

@@ -83,6 +83,9 @@ pub fn Ledger.settle(self, contract: Contract, facts: Facts) -> Settlement fails
     is_permutation(costs.listed_ids(result.lines), facts.claims.map(each => each.id))
   }
 
+  // It keeps what's needed to tell whether the next one drops anything.
+  claim if succeeds { result.lists(facts) }
+
   // Only a group that has claims gets a line.
   claim if succeeds {
     every line in result.lines { line.claims.size > 0 }
@@ -248,6 +251,12 @@ pub spec fn Facts.justify(self, refusal: Refusal, contract: Contract) -> Bool {
     :out_of_sequence(_, _) | :inconsistent_settlement(_) => false
     :books_differ(_, _) | :unconfirmed_drops(_, _, _) => false
   }
+}
+
+// Whether the settlement lists just these facts' claims and parts.
+pub spec fn Settlement.lists(self, facts: Facts) -> Bool {
+  is_permutation(costs.listed_ids(@lines), facts.claims.map(each => each.id))
+    and sampling.are_parts_of(@parts, facts.samples, facts.verdicts)
 }
 
 // Whether the settlement can come next, as far as that can be told without its facts or contract.
