@@ -1,10 +1,7 @@
 # Notes
 
 ## Open questions about the spec
-1. **Does pooling change the share of a group that has enough samples?** Taken as no. A small group takes its share from all the valid samples in a wider pool, its own and those of large groups included. A large group keeps its own share, so one thin month can't reprice a whole region.
-2. **What if the contract's last pool is still too small?** The group takes the contract's fallback percentage. If the contract has none, the whole settlement is refused, since any share would be made up.
-3. **Who pays for "no fault found"?** The carmaker. The part is a valid sample that wasn't found to be the supplier's fault.
-4. **Where is money rounded?** Once for each group, to the nearest cent, and the supplier pays an exact half cent. Portions aren't worked out for single claims.
+None.
 
 ## Rules that must always hold
 1. Every claim belongs to exactly one group in each settlement.
@@ -20,6 +17,10 @@
 11. The checks for rules 9 and 10 never refuse a run whose number, amount and count are right.
 
 ## Other rules
+- A small group takes its share from all the valid samples in a wider pool, its own and those of large groups included. A group that has enough samples keeps its own share.
+- If the contract's last pool is still too small, the group takes the contract's fallback percentage. If the contract has none, the whole settlement is refused.
+- The carmaker pays for "no fault found". The part is a valid sample that wasn't found to be the supplier's fault.
+- Money is rounded once for each group, to the nearest cent, and the supplier pays an exact half cent. Portions aren't worked out for single claims.
 - A sample that awaits its verdict isn't valid yet. One that's thrown out stays out, whatever verdicts follow, until its status is changed back.
 - A settlement is refused if a claim or a part is listed twice, a part has two verdicts with one revision, a verdict has no sample, or a market isn't in the contract.
 - Ids, markets and regions are compared exactly, so `de` isn't `DE`. Spaces and tabs around a CSV cell are dropped, but no-break spaces aren't. Extra columns are ignored, though no two columns may have the same name.
