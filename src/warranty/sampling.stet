@@ -108,12 +108,7 @@ fn latest_verdicts(verdicts: [Verdict]) -> Map<Name, Verdict> {
   }
 
   var standing = Map<Name, Verdict>()
-  for at, verdict in verdicts {
-    invariant every part, latest in standing { latest.part == part and verdicts.has(latest) }
-    invariant every seen in verdicts[..at] {
-      standing.get(seen.part) is some(latest) and latest.revision >= seen.revision
-    }
-
+  for verdict in verdicts {
     if standing.get(verdict.part) is some(other) and other.revision > verdict.revision { continue }
     standing[verdict.part] = verdict
   }

@@ -8,6 +8,7 @@ internal proof fn changes_decide_the_notes(a: [Note], b: [Note]) {
 
   // The two lists have the same notes, and there's only one way to put those in order.
   prove every note in a + b { a.has(note) and b.has(note) } by {
+    // The same argument goes for each list.
     has_note_for_change(a, note)
     has_note_for_change(b, note)
   }
