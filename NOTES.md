@@ -15,6 +15,10 @@ None.
 9. A settlement that's issued has the number after `--after`, and `--billed` plus its debit notes less its credit notes is exactly what the supplier owes now.
 10. No settlement drops a claim or a part unless `--dropped` confirms exactly how many.
 11. The checks for rules 9 and 10 never refuse a run whose number, amount and count are right.
+12. A group's causes add up exactly to its note, or to zero if it has none.
+13. A cause in which nothing changed gets 0.00. Where Samples or Verdicts isn't zero, that group's explanation names a part.
+14. An issued settlement's explanation never changes, and is the one that its preview had.
+15. A settlement keeps its contract and its parts' states, and is refused wherever it's read if a line's share, with its counts and its pool, isn't the one that those give. One from an earlier build, which kept neither, still opens.
 
 ## Other rules
 - A small group takes its share from all the valid samples in a wider pool, its own and those of large groups included. A group that has enough samples keeps its own share.
@@ -29,9 +33,12 @@ None.
 - A group that has samples and no claims gets no line, but its samples count in pools.
 - Today's contract applies to all claims, so changing it resettles the old ones too.
 - A change to a group's claims or share that moves no money is still issued, as a settlement with no notes.
-- An earlier settlement that fails its checks stops `preview` and `settle`, and `show` of that one or a later one, until its file is restored.
-- A case with no settlements/ is a new one. If settlements/ is there but can't be listed, or is a link that leads nowhere, `preview` and `settle` are refused.
+- An earlier settlement that fails its checks stops `preview`, `settle`, `explain` of the next one, and `show` or `explain` of that one or a later one, until its file is restored.
+- A case with no settlements/ is a new one. If settlements/ is there but can't be listed, or is a link that leads nowhere, `preview`, `settle` and `explain` are refused.
 - `--after` and `--billed` are checked after the earlier settlements are read, and before the contract and the CSV files are.
-- A new part or revision that changes no line isn't issued by itself. So parts go uncompared after a settlement from an earlier build, until something else is issued.
-- `preview` takes no `--dropped`. It shows a control character in a dropped id as U+FFFD, so that each takes one line.
+- A new part, revision or contract that changes no line isn't issued by itself, so it shows in the explanation of the next settlement that is. After a settlement from an earlier build, what that build didn't keep goes uncompared until something else is issued.
+- `preview` takes no `--dropped`. It shows a control character in a dropped id as U+FFFD, so that each takes one line. `explain` does the same for a part's id and its market.
 - If two runs try to issue the same settlement, one of them is refused.
+- A part's first verdict makes it valid, so that counts under Samples. Verdicts only has the new findings of parts that are valid in both settlements.
+- `explain` takes no `--after`, `--billed` or `--dropped`, and doesn't list drops. As with `show`, a number below 1 is a wrong command line.
+- The market in `--group` is all that comes before the last space, and is compared exactly.
