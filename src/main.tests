@@ -183,12 +183,13 @@ test "an appeal is settled once, and earlier settlements stay as they were" with
   })
 }
 
-// An earlier build issued this. Users have such files, so don't write it again to pass the test.
+// Earlier builds issued these. Users have such files, so don't write them again to pass a test.
 const first_settlement: [u8] = embed "golden/1.json"
+const first_with_parts: [u8] = embed "golden/1_with_parts.json"
 
 test "a settlement that an earlier build issued is still accepted" with scenarios {
   with_example(() => {
-    write_file("case/settlements/1.json", first_settlement)
+    write_file("case/settlements/1.json", each(first_settlement, first_with_parts))
     expect run_command("show case 1") == CommandResult { stdout: "Settlement 1\n\n{first_report}" }
     expect run_command(issue_second)
       == CommandResult { stdout: "Nothing has changed since settlement 1.\n" }
@@ -628,6 +629,16 @@ test "a part counts once, and not at all after an earlier build's settlement" wi
       The supplier gets back 417.89.
 
       """)
+  })
+}
+
+test "parts are still compared after a settlement that kept them without their states"
+    with scenarios {
+  with_example(() => {
+    write_file("case/settlements/1.json", first_with_parts)
+    remove_rows("verdicts.csv", "P8")
+    expect run_command("preview case").stdout.ends_with(".\n\nDropped part P8\n")
+    expect run_command(issue_second) == unconfirmed(0, 1, 0)
   })
 }
 

@@ -18,7 +18,16 @@ pub type Finding = supplier | carmaker | no_fault_found
 pub data ValidSample { group: Group, is_supplier_fault: Bool }
 
 // A sampled part, valid or not, with its highest revision if it has a verdict.
-pub data Part { id: Name, revision: Revision? }
+pub data Part {
+  id: Name,
+  revision: Revision?,
+  state: State? = none,  // Earlier builds saved none.
+}
+
+pub data State { group: Group, outcome: Outcome }
+
+// A part that's thrown out has no finding, whatever its verdicts are.
+pub type Outcome = thrown_out | pending | found(Finding)
 
 internal fn find_valid(samples: [Sample], verdicts: [Verdict]) -> List<ValidSample> {
   claim if succeeds { result == valid_samples(samples, verdicts) }
@@ -45,10 +54,19 @@ internal fn list_parts(samples: [Sample], verdicts: [Verdict]) -> List<Part> {
   claim are_parts_of(result, samples, verdicts)
 
   latest = latest_verdicts(verdicts)
-  var parts =
-    samples.map(sample => Part { id: sample.part, revision: latest.get(sample.part)?.revision })
+  var parts = samples.map(sample => sample.to_part(latest.get(sample.part)))
   parts.sort_by(part => part.id[..])
   parts
+}
+
+fn Sample.to_part(self, latest: read Verdict?) -> Part {
+  outcome: Outcome = match (@status, latest) {
+    (:thrown_out, _) => :thrown_out
+    (:accepted, none) => :pending
+    (:accepted, some(verdict)) => :found(verdict.finding)
+  }
+
+  Part { id: @part, revision: latest?.revision, state: State { group: @group, outcome } }
 }
 
 fn check_parts(samples: [Sample], verdicts: [Verdict]) {

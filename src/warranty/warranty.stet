@@ -20,7 +20,9 @@ pub data Settlement {
   number: Int,
   notes: List<Note>,
   lines: List<Line>,
-  parts: List<Part> = [],  // Earlier builds saved none.
+  // Earlier builds saved no contract, and the earliest saved no parts either.
+  parts: List<Part> = [],
+  contract: Contract? = none,
 }
 
 pub Settlement is Json { is_saved = true }
@@ -145,6 +147,7 @@ pub fn Ledger.settle(self, contract: Contract, facts: Facts) -> Settlement fails
     notes: notes_between(@balances, supplier_portions(lines)),
     lines,
     parts: sampling.list_parts(facts.samples, facts.verdicts),
+    contract,
   }
 }
 

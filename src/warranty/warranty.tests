@@ -1,4 +1,5 @@
 import ./fixtures { example_contract, group }
+import ./sampling { State }
 
 // January has two supplier faults in three samples, and February has one in four.
 fn example_facts() -> Facts {
@@ -74,18 +75,24 @@ test "a group that has samples and no claims gets no line, but still counts in p
   expect lines.map(line => "{line.group} {line.portions.supplier}") == ["DE 2026-01 450.00"]
 }
 
-test "a settlement lists every part, valid or not, with its highest revision" {
+test "a settlement keeps its contract, and every part with its highest revision and its state" {
   var facts = example_facts()
   facts.samples[0].status = :thrown_out
   facts.samples.push(Sample { part: "P10", group: group("US 2026-03") })
   facts.verdicts.insert(0, Verdict { part: "P1", revision: 4, finding: :carmaker })
 
-  parts = Ledger.new().settle(example_contract(), facts).parts
-  expect parts.size == 8
-  expect parts[..3] == [
-    Part { id: "P0", revision: 1 },
-    Part { id: "P1", revision: 4 },
-    Part { id: "P10", revision: none },
+  settlement = Ledger.new().settle(example_contract(), facts)
+  january = group("DE 2026-01")
+  expect settlement.contract == example_contract()
+  expect settlement.parts.size == 8
+  expect settlement.parts[..3] == [
+    Part { id: "P0", revision: 1, state: State { group: january, outcome: :thrown_out } },
+    Part { id: "P1", revision: 4, state: State { group: january, outcome: :found(:carmaker) } },
+    Part {
+      id: "P10",
+      revision: none,
+      state: State { group: group("US 2026-03"), outcome: :pending },
+    },
   ]
 }
 
