@@ -34,6 +34,7 @@ None.
 - Today's contract applies to all claims, so changing it resettles the old ones too.
 - A change to a group's claims or share that moves no money is still issued, as a settlement with no notes.
 - An earlier settlement that fails its checks stops `preview`, `settle`, `explain` of the next one, and `show` or `explain` of that one or a later one, until its file is restored.
+- A kept settlement is also refused if its contract lacks the market of one of its lines or parts, or if it has only some of its contract and its parts' states.
 - A case with no settlements/ is a new one. If settlements/ is there but can't be listed, or is a link that leads nowhere, `preview`, `settle` and `explain` are refused.
 - `--after` and `--billed` are checked after the earlier settlements are read, and before the contract and the CSV files are.
 - A new part, revision or contract that changes no line isn't issued by itself, so it shows in the explanation of the next settlement that is. After a settlement from an earlier build, what that build didn't keep goes uncompared until something else is issued.

@@ -4,6 +4,7 @@ import json
 import server/scenarios {
   CommandResult, check_all_or_nothing, check_concurrent, read_file, run_command, write_file,
 }
+import ./warranty/pooling { Basis, Tally }
 import ./warranty/sampling { Finding, Status }
 import ./warranty/shares { Money }
 
@@ -279,6 +280,29 @@ test "every command refuses an earlier settlement that has a claim in two groups
     }
 
     expect read_file("case/settlements/2.json") is none
+  })
+}
+
+// Gives one of the first settlement's lines another share, with the portions and the note to match.
+fn change_share(at: Int, basis: Basis) {
+  path = "case/settlements/1.json"
+  var settlement = json.decode_saved<Settlement>(read_file(path) else panic("it should exist"))
+  edit line = settlement.lines[at]
+  line.basis = basis
+  line.portions = basis.share().split(line.cost)
+  settlement.notes[at].amount = line.portions.supplier
+  write_file(path, json.encode(settlement))
+}
+
+test "every command refuses shares that were edited, even if their total is kept" with scenarios {
+  with_example(() => {
+    expect run_command(issue_first).exit_code == 0
+    change_share(1, :own(Tally { valid: 4, supplier_faults: 2 }))
+    change_share(3, :fallback(30))
+    for command in ["show case 1", "preview case", issue_second] {
+      expect run_command(command)
+        == refused("settlement 1 doesn't add up, or doesn't follow from the ones before it")
+    }
   })
 }
 

@@ -1,6 +1,8 @@
 import time
 import ./contracts { Contract, Step }
 import ./groups { Group }
+import ./sampling { Part }
+import ./warranty { Settlement }
 
 // Reads a group such as "DE 2026-01".
 pub fn group(text: Str) -> Group {
@@ -18,4 +20,10 @@ pub fn example_contract() -> Contract {
       Step { area: :all_markets, period: :year },
     ],
   }
+}
+
+// Leaves out what a build from before explanations didn't keep.
+pub fn from_earlier_build(settlement: Settlement) -> Settlement {
+  parts = settlement.parts.map(part => Part { ..part, state: none })
+  Settlement { ..settlement, parts, contract: none }
 }

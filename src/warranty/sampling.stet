@@ -29,6 +29,23 @@ pub data State { group: Group, outcome: Outcome }
 // A part that's thrown out has no finding, whatever its verdicts are.
 pub type Outcome = thrown_out | pending | found(Finding)
 
+// Returns none if the part was thrown out or awaits its verdict.
+pub fn State.finding(self) -> Finding? {
+  if @outcome is :found(finding) { finding } else { none }
+}
+
+fn Part.as_valid(self) -> ValidSample? {
+  state = try @state
+  ValidSample { group: state.group, is_supplier_fault: (try state.finding()) is :supplier }
+}
+
+// Returns the valid samples, going by the states that a settlement kept.
+internal fn valid_among(parts: [Part]) -> List<ValidSample> {
+  claim result == kept_samples(parts)
+
+  parts.filter_map(part => part.as_valid())
+}
+
 internal fn find_valid(samples: [Sample], verdicts: [Verdict]) -> List<ValidSample> {
   claim if succeeds { result == valid_samples(samples, verdicts) }
   claim if succeeds { samples.all_distinct(sample => sample.part) }
@@ -174,6 +191,10 @@ pub spec fn valid_samples(samples: [Sample], verdicts: [Verdict]) -> [ValidSampl
       group: sample.group,
       is_supplier_fault: blames_supplier(verdicts, sample.part),
     })
+}
+
+pub spec fn kept_samples(parts: [Part]) -> [ValidSample] {
+  parts.filter_map(part => part.as_valid())
 }
 
 // Whether these are just the sampled parts, each with its highest revision.

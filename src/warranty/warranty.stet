@@ -7,6 +7,7 @@ import ./contracts { Contract }
 import ./costs { Claim, Line }
 import ./groups { Group }
 import ./notes { Balances, Note, balance, net_change, notes_between }
+import ./pooling { Pools }
 import ./refusals { Refusal }
 import ./repeats { first_repeat }
 import ./sampling { Part, Sample, Verdict }
@@ -191,6 +192,8 @@ pub fn Ledger.record(edit self, settlement: Settlement) fails Refusal {
     fail Refusal.inconsistent_settlement(expected)
   }
 
+  if not settlement.shares_follow() { fail Refusal.inconsistent_settlement(expected) }
+
   owed = supplier_portions(settlement.lines)
   due = notes_between(@balances, owed)
   prove if notes.are_in_order(settlement.notes) and @is_squared_by(settlement) {
@@ -222,6 +225,18 @@ fn are_consistent(lines: [Line]) -> Bool {
     and lines.all(line => line.claims.size > 0)
     and shares.total_fits(lines, line => line.cost)
     and lines.all(line => line.portions == line.basis.share().split(line.cost))
+}
+
+// Works out each line's share again, from the contract and the parts that were kept.
+fn Settlement.shares_follow(self) -> Bool {
+  claim result == @is_grounded()
+
+  contract = @contract else return @parts.all(part => part.state is none)
+  pools = Pools.new(contract, sampling.valid_among(@parts))
+  @parts.all(part => part.state is some(state) and contract.markets.has(state.group.market))
+    and @lines.all(line => {
+      contract.markets.has(line.group.market) and pools.basis_for(line.group) == line.basis
+    })
 }
 
 fn supplier_portions(lines: [Line]) -> Balances {
@@ -262,11 +277,23 @@ pub spec fn Settlement.lists(self, facts: Facts) -> Bool {
     and sampling.are_parts_of(@parts, facts.samples, facts.verdicts)
 }
 
-// Whether the settlement can come next, as far as that can be told without its facts or contract.
+// Whether the contract and the parts that it keeps give each line's share. An earlier build kept
+// neither a contract nor any part's state.
+pub spec fn Settlement.is_grounded(self) -> Bool {
+  contract = @contract else return @parts.all(part => part.state is none)
+  @parts.all(part => part.state is some(state) and contract.markets.has(state.group.market))
+    and every line in @lines {
+      contract.markets.has(line.group.market)
+        and line.basis.follows(contract, sampling.kept_samples(@parts), line.group)
+    }
+}
+
+// Whether the settlement can come next, as far as that can be told without its facts.
 pub spec fn Ledger.accepts(self, settlement: Settlement) -> Bool {
   settlement.number == @last_number + 1
     and costs.are_sound(settlement.lines)
     and settlement.parts.all_distinct(part => part.id)
+    and settlement.is_grounded()
     and notes.are_in_order(settlement.notes)
     and @is_squared_by(settlement)
 }

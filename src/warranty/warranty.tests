@@ -1,4 +1,4 @@
-import ./fixtures { example_contract, group }
+import ./fixtures { example_contract, from_earlier_build, group }
 import ./sampling { State }
 
 // January has two supplier faults in three samples, and February has one in four.
@@ -144,6 +144,10 @@ type Damage =
 
 test "an earlier settlement that doesn't add up is refused" {
   var ledger = Ledger.new(), first = ledger.settle(example_contract(), example_facts())
+
+  // Without a contract, no damage is refused just because a share doesn't follow from it.
+  if each(false, true) { first = from_earlier_build(first) }
+
   unbilled = Line {
     ..first.lines[0],
     cost: 0,
@@ -158,7 +162,7 @@ test "an earlier settlement that doesn't add up is refused" {
     :wrong_cost => first.lines[0].cost += 0.01
     :wrong_portion => first.lines[0].portions.carmaker += 0.01
     :repeated_group => first.lines.push(unbilled)
-    :repeated_part => first.parts.push(Part { id: "P0", revision: none })
+    :repeated_part => first.parts.push(Part { ..first.parts[0], revision: none })
     :cost_without_claims => first.lines[0].claims.clear()
     :empty_group => first.lines.push(Line { ..unbilled, group: group("US 2026-01"), claims: [] })
     :offsetting_notes => {
@@ -182,4 +186,55 @@ test "an earlier settlement that lists a claim twice, in two groups or in one, i
 
   expect ledger.record(first) fails :inconsistent_settlement(1)
   expect ledger.last_number == 0
+}
+
+type Mismatch =
+  | same_share_other_counts
+  | same_counts_other_pool
+  | other_finding
+  | part_thrown_out
+  | part_moved
+  | part_lost
+  | larger_minimum
+  | no_share_at_all
+  | line_outside_contract
+  | part_outside_contract
+  | contract_lost
+  | state_lost
+
+test "an earlier settlement is refused unless its contract and its parts give its shares" {
+  var facts = example_facts(), ledger = Ledger.new()
+  facts.claims.push(Claim { id: "C3", group: group("US 2025-01"), cost: 100 })
+  facts.samples.push(Sample { part: "P7", group: group("FR 2026-01") })
+
+  contract = Contract { ..example_contract(), fallback_percent: 40 }
+  var first = ledger.settle(contract, facts)
+  expect first.lines[0].basis == :own(pooling.Tally { valid: 3, supplier_faults: 2 })
+
+  january = group("DE 2026-01")
+  match each(Mismatch.all) {
+    :same_share_other_counts =>
+      first.lines[0].basis = :own(pooling.Tally { valid: 6, supplier_faults: 4 })
+    :same_counts_other_pool => first.lines[0].basis =
+      :pooled(contract.pooling[0], pooling.Tally { valid: 3, supplier_faults: 2 })
+    :other_finding => first.parts[0].state = State { group: january, outcome: :found(:carmaker) }
+    :part_thrown_out => first.parts[0].state = State { group: january, outcome: :thrown_out }
+    :part_moved => first.parts[6].state = first.parts[2].state
+    :part_lost => _ = first.parts.remove(6)
+    :larger_minimum => first.contract = Contract { ..contract, min_samples: 4 }
+    :no_share_at_all => first.contract = example_contract()
+    :line_outside_contract => first.contract = Contract {
+      ..contract,
+      markets: Map.of_pairs([("DE", "Europe"), ("FR", "Europe")]),
+    }
+    :part_outside_contract => first.parts[7].state = State {
+      group: group("IT 2026-01"),
+      outcome: :pending,
+    }
+    :contract_lost => first.contract = none
+    :state_lost => first.parts[7].state = none
+  }
+
+  expect ledger.record(first) fails :inconsistent_settlement(1)
+  expect ledger.record(ledger.settle(contract, facts)) succeeds
 }
