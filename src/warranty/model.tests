@@ -2,29 +2,33 @@
 import random
 import ./contracts { Area, Contract, Percent, Period, Step }
 import ./costs { Claim }
-import ./fixtures { example_contract }
+import ./explanations { Explanation }
+import ./fixtures { example_contract, from_earlier_build }
 import ./groups { Group }
 import ./refusals { Refusal }
 import ./sampling { Finding, Sample, Verdict }
-import ./warranty { Facts, Ledger }
+import ./warranty { Facts, Ledger, Settlement }
 import ./shares { Money }
 
 // These are in order of market and month.
-table Place | market: Str | region: Str | month: Str | quarter: Str | half: Str | year: Int {
-  de_dec    | "DE"        | "Europe"    | "2025-12"  | "25Q4"       | "25H2"    | 2025
-  de_jan    | "DE"        | "Europe"    | "2026-01"  | "26Q1"       | "26H1"    | 2026
-  de_mar    | "DE"        | "Europe"    | "2026-03"  | "26Q1"       | "26H1"    | 2026
-  fr_jan    | "FR"        | "Europe"    | "2026-01"  | "26Q1"       | "26H1"    | 2026
-  fr_apr    | "FR"        | "Europe"    | "2026-04"  | "26Q2"       | "26H1"    | 2026
-  us_jan    | "US"        | "America"   | "2026-01"  | "26Q1"       | "26H1"    | 2026
-  us_jul    | "US"        | "America"   | "2026-07"  | "26Q3"       | "26H2"    | 2026
+table Place | market: Str | month: Str | quarter: Str | half: Str | year: Int {
+  de_dec    | "DE"        | "2025-12"  | "25Q4"       | "25H2"    | 2025
+  de_jan    | "DE"        | "2026-01"  | "26Q1"       | "26H1"    | 2026
+  de_mar    | "DE"        | "2026-03"  | "26Q1"       | "26H1"    | 2026
+  fr_jan    | "FR"        | "2026-01"  | "26Q1"       | "26H1"    | 2026
+  fr_apr    | "FR"        | "2026-04"  | "26Q2"       | "26H1"    | 2026
+  us_jan    | "US"        | "2026-01"  | "26Q1"       | "26H1"    | 2026
+  us_jul    | "US"        | "2026-07"  | "26Q3"       | "26H2"    | 2026
 }
 
 fn Place.group(self) -> Group { fixtures.group("{@market} {@month}") }
 
-fn Place.reaches(self, other: Place, step: Step) -> Bool {
+fn Place.reaches(self, other: Place, step: Step, contract: Contract) -> Bool {
   if step.area is :market and @market != other.market { return false }
-  if step.area is :region and @region != other.region { return false }
+  if step.area is :region and contract.markets[@market] != contract.markets[other.market] {
+    return false
+  }
+
   match step.period {
     :month => @month == other.month
     :quarter => @quarter == other.quarter
@@ -41,6 +45,9 @@ type Event =
   | send_back(Place, Finding?)
   | overturn(u8, Finding)
   | throw_out(u8)
+  | reinstate(u8)
+  | regroup(u8, Place)
+  | lose_last_part
 
 data Repair { place: Place, cents: Int }
 data Part { place: Place, findings: List<Finding>, is_thrown_out: Bool = false }
@@ -54,25 +61,44 @@ fn Model.apply(edit self, event: Event) {
     :send_back(place, some(finding)) => @parts.push(Part { place, findings: [finding] })
     :overturn(n, finding) => if @parts.size > 0 { @parts[n % @parts.size].findings.push(finding) }
     :throw_out(n) => if @parts.size > 0 { @parts[n % @parts.size].is_thrown_out = true }
+    :reinstate(n) => if @parts.size > 0 { @parts[n % @parts.size].is_thrown_out = false }
+    :regroup(n, place) => if @parts.size > 0 { @parts[n % @parts.size].place = place }
+    :lose_last_part => _ = @parts.pop()
   }
+}
+
+fn Part.is_valid(self) -> Bool { @findings.size > 0 and not @is_thrown_out }
+
+// The supplier's share, and the numbers of the parts that count in it.
+data Fraction { faults: Int, out_of: Int, parts: List<Int> = [] }
+
+fn Fraction.of(self, cents: Int) -> Int { (2 * cents * @faults + @out_of) / (2 * @out_of) }
+
+fn Model.share(self, contract: Contract, place: Place) -> Fraction? {
+  valid = List
+    .filled_by(@parts.size, n => n)
+    .filter(n => @parts[n].is_valid() and contract.markets.has(@parts[n].place.market))
+  pools = [valid.filter(n => @parts[n].place == place)] + contract.pooling.map(
+    step => valid.filter(n => place.reaches(@parts[n].place, step, contract))
+  )
+  if pools.first_where(parts => parts.size >= contract.min_samples) is some(pool) {
+    faults = pool.count(n => @parts[n].findings.last() == :supplier)
+    return Fraction { faults, out_of: pool.size, parts: pool }
+  }
+
+  Fraction { faults: (try contract.fallback_percent).units, out_of: 10_000 }
+}
+
+// Returns none if the place has no claims.
+fn Model.cents(self, place: Place) -> Int? {
+  repairs = @repairs.filter(repair => repair.place == place)
+  if repairs.is_empty() { none } else { repairs.sum(repair => repair.cents) }
 }
 
 // Returns none if the place has claims and no share.
 fn Model.supplier_cents(self, contract: Contract, place: Place) -> Int? {
-  repairs = @repairs.filter(repair => repair.place == place)
-  if repairs.is_empty() { return 0 }
-
-  cents = repairs.sum(repair => repair.cents)
-  valid = @parts.filter(part => part.findings.size > 0 and not part.is_thrown_out)
-  pools = [valid.filter(part => part.place == place)]
-    + contract.pooling.map(step => valid.filter(part => place.reaches(part.place, step)))
-  if pools.first_where(parts => parts.size >= contract.min_samples) is some(pool) {
-    faults = pool.count(part => part.findings.last() == :supplier)
-    return (2 * cents * faults + pool.size) / (2 * pool.size)
-  }
-
-  percent = try contract.fallback_percent
-  (cents * percent.units + 5000) / 10_000
+  cents = @cents(place) else return 0
+  (try @share(contract, place)).of(cents)
 }
 
 fn Model.facts(self) -> Facts {
@@ -161,21 +187,21 @@ fn random_event(edit rng: random.Rng) -> Event {
   place = pick(edit rng, Place.all)
   finding = pick(edit rng, Finding.all)
   n = u8(rng.below(256))
-  match rng.below(12) {
+  match rng.below(16) {
     0..=2 => :repair(place, u32(rng.below(100_000)))
     3 => :withdraw(n)
     4 => :throw_out(n)
     5 | 6 => :overturn(n, finding)
     7 => :send_back(place, none)
+    8 => :reinstate(n)
+    9 => :regroup(n, place)
+    10 => :lose_last_part
     else => :send_back(place, finding)
   }
 }
 
-// Generated lists seldom hold enough samples for two pools to qualify, and only then does the
-// contract's order matter.
-test "a long history agrees with the model" {
-  var rng = random.new(u64(each(0..60)))
-  contract = Contract {
+fn random_contract(edit rng: random.Rng) -> Contract {
+  Contract {
     ..example_contract(),
     min_samples: 1 + rng.below(5),
     pooling: List.filled_by(3, _ => Step {
@@ -184,6 +210,101 @@ test "a long history agrees with the model" {
     }),
     fallback_percent: if rng.below(2) == 0 { 37.5 } else { none },
   }
+}
 
-  check_history(contract, List.filled_by(80, _ => random_event(edit rng)))
+// Generated lists seldom hold enough samples for two pools to qualify, and only then does the
+// contract's order matter.
+test "a long history agrees with the model" {
+  var rng = random.new(u64(each(0..60)))
+  contract = random_contract(edit rng)
+  check_history(contract, List.filled_by(110, _ => random_event(edit rng)))
+}
+
+// All that one settlement was made from.
+data Case { contract: Contract, model: Model }
+
+// Returns the place's share after each of the four steps, or none unless it has a line in both.
+fn Case.shares_since(self, earlier: Case, place: Place) -> List<Fraction>? {
+  if earlier.model.cents(place) is none or @model.cents(place) is none { return none }
+
+  var unjudged = copy @model
+  for n, was in earlier.model.parts.first_items(@model.parts.size) {
+    if was.is_valid() and unjudged.parts[n].is_valid() { unjudged.parts[n].findings = was.findings }
+  }
+
+  claims = try earlier.model.share(earlier.contract, place)
+  samples = unjudged.share(earlier.contract, place) else claims
+  verdicts = @model.share(earlier.contract, place) else samples
+  [claims, samples, verdicts, try @model.share(@contract, place)]
+}
+
+fn Case.owed(self, place: Place) -> Int {
+  @model.supplier_cents(@contract, place) else panic("every place has a share")
+}
+
+fn Case.amounts_since(self, earlier: Case, place: Place) -> List<Int> {
+  shares = @shares_since(earlier, place) else return [@owed(place) - earlier.owed(place), 0, 0, 0]
+  cents = @model.cents(place) else panic("it has a line")
+  portions = [earlier.owed(place)] + shares.map(share => share.of(cents))
+  List.filled_by(4, at => portions[at + 1] - portions[at])
+}
+
+fn explain_and_compare(earlier: Case, today: Case, previous: Settlement?, next: Settlement) {
+  amounts = Place.all.map(place => (place.group(), today.amounts_since(earlier, place)))
+  explanation = explanations.between(previous, next)
+  expect explanation.in_cents() == amounts.filter(((_, row)) => row.any(cents => cents != 0))
+  expect explanation.groups.filter(row => row.total() != 0).map(row => (row.group, row.total()))
+    == next.notes.map(note => (note.group, note.change()))
+
+  merged = amounts
+    .map(((group, row)) => (group, copy [row[0], row[1..].sum()][..]))
+    .filter(((_, row)) => row.any(cents => cents != 0))
+  expect explanations.between(previous, from_earlier_build(next)).in_cents() == merged
+  if previous is some(settlement) {
+    expect explanations.between(from_earlier_build(settlement), next).in_cents() == merged
+  }
+}
+
+fn Explanation.in_cents(self) -> List<(Group, List<Int>)> {
+  @groups.map(row => (row.group, @causes.map(cause => row.amount(cause).units)))
+}
+
+// Changes one of the contract's terms, and may leave the US out of it.
+fn Case.renegotiate(edit self, edit rng: random.Rng) {
+  other = random_contract(edit rng)
+  match rng.below(5) {
+    0 => @contract.min_samples = other.min_samples
+    1 => @contract.pooling = other.pooling
+    2 => @contract.fallback_percent = other.fallback_percent
+    3 => @contract.markets["US"] = pick(edit rng, ["America", "Europe"])
+    else => _ = @contract.markets.swap_remove("US")
+  }
+}
+
+// Moves the claims and parts of any market that the contract lacks.
+fn Case.keep_within_contract(edit self) {
+  for edit repair in @model.repairs {
+    if not @contract.markets.has(repair.place.market) { repair.place = :fr_apr }
+  }
+
+  for edit part in @model.parts {
+    if not @contract.markets.has(part.place.market) { part.place = :fr_apr }
+  }
+}
+
+test "each explanation in a long history agrees with the model" {
+  var rng = random.new(u64(each(0..60)))
+  var earlier = Case { contract: random_contract(edit rng), model: Model {} }, today = copy earlier
+  var ledger = Ledger.new(), previous: Settlement? = none
+  for _ in 0..20 {
+    if rng.below(2) == 0 { today.renegotiate(edit rng) }
+    for _ in 0..rng.below(12) { today.model.apply(random_event(edit rng)) }
+    today.keep_within_contract()
+
+    next = ledger.settle(today.contract, today.model.facts()) catch :no_share(_) { continue }
+    explain_and_compare(earlier, today, previous, next)
+    ledger.record(next)
+    previous = next
+    earlier = today
+  }
 }

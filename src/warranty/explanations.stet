@@ -1,0 +1,136 @@
+// Why each note was issued, going by its settlement and the one before it.
+pub module
+
+import ./contracts { Contract }
+import ./costs { Line }
+import ./groups { Group, Name }
+import ./pooling { Basis, Pools }
+import ./sampling { Part, State, ValidSample }
+import ./shares { Cost, Money }
+import ./warranty { Settlement }
+
+// `share` stands in for the three before it if either settlement is from an earlier build.
+pub type Cause = claims | samples | verdicts | contract | share
+
+// Where a group stands before or after a step. It has no basis where it has no line.
+pub data Stage { cost: Cost, supplier: Cost, basis: Basis? }
+
+// `amount` is the change in the supplier's portion, which is negative for a credit.
+pub data Step { cause: Cause, amount: Money, after: Stage }
+
+// The steps that take a group from its earlier line to its new one.
+pub data Breakdown { group: Group, before: Stage, steps: List<Step> }
+
+pub data Explanation {
+  // The steps that were taken, in order.
+  causes: List<Cause>,
+  // The groups that have an amount that isn't zero, in order of market and month.
+  groups: List<Breakdown>,
+}
+
+pub fn Breakdown.amount(self, cause: Cause) -> Money {
+  @steps.first_where(step => step.cause == cause)?.amount else 0
+}
+
+// What the group's note adds to the supplier's bill, or zero if it has none.
+pub fn Breakdown.total(self) -> Money { @steps.sum(step => step.amount) }
+
+// `previous` is the settlement just before `next`, or none if `next` is the first.
+pub fn between(previous: Settlement?, next: Settlement) -> Explanation {
+  earlier = previous else nothing
+  replay = Replay.between(earlier, next)
+  was = stages(earlier.lines)
+  now = stages(next.lines)
+  groups = Set.of(was.keys() + now.keys()).keys().sorted()
+  Explanation {
+    causes: if replay is none {
+      [:claims, :share]
+    } else {
+      [:claims, :samples, :verdicts, :contract]
+    },
+    groups: groups
+      .map(
+        group => break_down(group, was.get(group) else no_line, now.get(group) else no_line, replay)
+      )
+      .filter(breakdown => breakdown.steps.any(step => step.amount != 0)),
+  }
+}
+
+// What the first settlement is compared with. It has a contract, so that it isn't taken for an
+// earlier build's.
+const nothing = Settlement {
+  number: 0,
+  notes: [],
+  lines: [],
+  contract: Contract { min_samples: 1, markets: Map(), pooling: [] },
+}
+
+const no_line = Stage { cost: 0, supplier: 0, basis: none }
+
+fn stages(lines: [Line]) -> Map<Group, Stage> {
+  Map.of(lines, line => {
+    (line.group, Stage { cost: line.cost, supplier: line.portions.supplier, basis: line.basis })
+  })
+}
+
+fn break_down(group: Group, before: Stage, after: Stage, replay: Replay?) -> Breakdown {
+  (some(earlier_basis), some(_)) = (before.basis, after.basis)
+    else return Breakdown { group, before, steps: [step(:claims, before, after)] }
+
+  claims = stage(after.cost, earlier_basis)
+  pools = replay else {
+    steps = [step(:claims, before, claims), step(:share, claims, after)]
+    return Breakdown { group, before, steps }
+  }
+
+  // Where the earlier contract gives no share, the previous step's stands.
+  samples_basis = pools.samples.basis_for(group) else earlier_basis
+  samples = stage(after.cost, samples_basis)
+  verdicts = stage(after.cost, pools.verdicts.basis_for(group) else samples_basis)
+  Breakdown {
+    group,
+    before,
+    steps: [
+      step(:claims, before, claims),
+      step(:samples, claims, samples),
+      step(:verdicts, samples, verdicts),
+      step(:contract, verdicts, after),
+    ],
+  }
+}
+
+fn stage(cost: Cost, basis: Basis) -> Stage {
+  Stage { cost, supplier: basis.share().split(cost).supplier, basis }
+}
+
+fn step(cause: Cause, before: Stage, after: Stage) -> Step {
+  Step { cause, amount: after.supplier - before.supplier, after }
+}
+
+// The new parts under the earlier contract, first with their earlier findings and then with their
+// new ones.
+type Replay { samples: Pools, verdicts: Pools }
+
+// Returns none if either settlement is from an earlier build.
+fn Replay.between(earlier: Settlement, next: Settlement) -> Replay? {
+  contract = try earlier.contract
+  if next.contract is none { return none }
+
+  was = Map.of(earlier.parts, part => (part.id, part.state))
+  covered = next.parts.filter(part => {
+    part.state is some(state) and contract.markets.has(state.group.market)
+  })
+
+  unjudged = covered.map(part => with_earlier_finding(part, was.get(part.id) else none))
+  Replay {
+    samples: Pools.new(contract, sampling.valid_among(unjudged)),
+    verdicts: Pools.new(contract, sampling.valid_among(covered)),
+  }
+}
+
+// Only a part that's valid in both settlements keeps its earlier finding.
+fn with_earlier_finding(part: Part, earlier: State?) -> Part {
+  (some(was), some(now)) = (earlier, part.state) else return part
+  if was.finding() is none or now.finding() is none { return part }
+  Part { ..part, state: State { ..now, outcome: was.outcome } }
+}
