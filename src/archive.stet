@@ -17,6 +17,12 @@ pub AlreadyIssued is Shown {
   }
 }
 
+pub data NotIssued { number: Int }
+
+pub NotIssued is Shown {
+  fn text(self) -> LogLine { "settlement {@number} hasn't been issued" }
+}
+
 // Returns the highest number that was issued, or 0 if there's none.
 pub fn last_number(folder: Path) -> Int {
   path: Path = "{folder}/settlements"
@@ -40,16 +46,29 @@ pub fn read(folder: Path, last: Int) -> History {
 
   var history = History { ledger: Ledger.new(), latest: none }
   for number in 1..=last {
-    source = io.read(path_of(folder, number))
-    settlement = decode(source) catch e {
-      fail InvalidFile { file: "settlements/{number}.json", problem: "{e}" }
-    }
-
+    settlement = read_one(folder, number)
     history.ledger.record(settlement)
     history.latest = settlement
   }
 
   history
+}
+
+// Reads and checks the settlements up to `number`. Returns the one before it, if any, and that one.
+pub fn read_with_previous(folder: Path, number: Int) -> (Settlement?, Settlement) {
+  if number > last_number(folder) { fail NotIssued { number } }
+
+  var history = read(folder, number - 1)
+  settlement = read_one(folder, number)
+  history.ledger.record(settlement)
+  (history.latest, settlement)
+}
+
+fn read_one(folder: Path, number: Int) -> Settlement {
+  source = io.read(path_of(folder, number))
+  decode(source) catch e {
+    fail InvalidFile { file: "settlements/{number}.json", problem: "{e}" }
+  }
 }
 
 pub fn add(folder: Path, settlement: Settlement) {

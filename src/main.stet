@@ -8,6 +8,7 @@ import ./inputs { CostCell }
 import ./report
 import ./warranty/books { Books }
 import ./warranty/drops
+import ./warranty/explanations
 import ./warranty/notes
 import ./warranty/warranty { Ledger, Settlement }
 
@@ -26,6 +27,8 @@ type Command =
   | preview(folder: cli.File, PreviewOptions)  // print the next settlement without issuing it
   | settle(folder: cli.File, SettleOptions)    // issue the next settlement, if anything has changed
   | show(folder: cli.File, number: Number)     // print a settlement that was issued
+  // print the causes of a settlement's notes, or of the preview's
+  | explain(folder: cli.File, number: Number?)
 
 type Number = Int where it >= 1
 type Count = Int where it >= 0
@@ -137,6 +140,23 @@ fn show(folder: Path, number: Number) -> Text {
   describe_issued(archive.read(folder, number).latest else panic("at least one was read"))
 }
 
+fn explain(folder: Path, number: Number?) -> Text {
+  claim never uses files except [files.read]
+
+  if number is some(issued) {
+    (previous, settlement) = archive.read_with_previous(folder, issued)
+    return describe_causes("Settlement", previous, settlement)
+  }
+
+  history = archive.read(folder, archive.last_number(folder))
+  describe_causes("Preview of settlement", history.latest, next_settlement(folder, history.ledger))
+}
+
+fn describe_causes(title: Str, previous: Settlement?, next: Settlement) -> Text {
+  "{title} {next.number} explained\n\n"
+    + report.describe_explanation(explanations.between(previous, next))
+}
+
 fn describe_issued(settlement: Settlement) -> Text {
   "Settlement {settlement.number}\n\n{report.describe(settlement)}"
 }
@@ -147,6 +167,7 @@ fn main() -> u8 {
     :preview(folder, options) => preview(folder.path(), options)
     :settle(folder, options) => settle(folder.path(), options)
     :show(folder, number) => show(folder.path(), number)
+    :explain(folder, number) => explain(folder.path(), number)
   } catch e {
     return io.report(1, "warranty: {e}")
   }

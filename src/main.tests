@@ -227,14 +227,17 @@ test "the largest total is debited and credited, and a cent more is refused" wit
     expect preview_changed("claims.csv", "C1", "C2,DE,2026-01,0.01\nC1")
       == refused("the claim costs add up to more than an amount can hold")
     expect settle_in_brief("--after 0 --billed 0") == "Settlement 1: The supplier pays {largest}."
+    expect explained("1").last() == "Total {largest} 0.00 0.00 0.00 {largest}"
 
     change_file("case/claims.csv", "9999-12", "0000-01")
     expect settle_in_brief("--after 1 --billed {largest}")
       == "Settlement 2: The supplier pays 0.00."
+    expect explained("2").last() == "Total 0.00 0.00 0.00 0.00 0.00"
 
     write_file("case/claims.csv", "id,market,month,cost\n")
     expect settle_in_brief("--after 2 --billed {largest} --dropped 1")
       == "Settlement 3: The supplier gets back {largest}."
+    expect explained("3").last() == "Total -{largest} 0.00 0.00 0.00 -{largest}"
   })
 }
 
@@ -299,7 +302,7 @@ test "every command refuses shares that were edited, even if their total is kept
     expect run_command(issue_first).exit_code == 0
     change_share(1, :own(Tally { valid: 4, supplier_faults: 2 }))
     change_share(3, :fallback(30))
-    for command in ["show case 1", "preview case", issue_second] {
+    for command in ["show case 1", "preview case", issue_second, "explain case 1", "explain case"] {
       expect run_command(command)
         == refused("settlement 1 doesn't add up, or doesn't follow from the ones before it")
     }
@@ -334,7 +337,7 @@ test "a case whose settlements can't be listed is never taken for a new one" wit
       }
     }
 
-    outcome = run_command(each("preview case", issue_first))
+    outcome = run_command(each("preview case", issue_first, "explain case", "explain case 1"))
     expect outcome.exit_code == 1 and outcome.stdout.is_empty()
     expect outcome.stderr.starts_with(`warranty: "case/settlements": `)
   })
@@ -365,7 +368,7 @@ test "two runs at once issue one settlement" with scenarios {
   with_example(() => {
     command = each(issue_first, issue_second)
     if command == issue_second { settle_and_appeal() }
-    check_concurrent(command, each(command, "preview case"), busy: ["another run"])
+    check_concurrent(command, each(command, "preview case", "explain case"), busy: ["another run"])
   })
 }
 
@@ -749,5 +752,163 @@ test "whatever the files change to, no drop is settled unless it's confirmed" (
     }
 
     expect clerk.settle() == 0
+  })
+}
+
+// Runs `explain`, and returns its lines from the table's first row on, with single spaces.
+fn explained(arguments: Str = "") -> List<Text> {
+  outcome = run_command("explain case {arguments}")
+  expect outcome.exit_code == 0 and outcome.stderr.is_empty()
+  outcome.stdout.lines()[3..].map(line => line.words().list().join(" "))
+}
+
+const appeal_explained = """
+  Group       Claims  Samples  Verdicts  Contract     Note
+  DE 2026-01    0.00  -150.00   -150.00      0.00  -300.00
+  DE 2026-02    0.00     0.00   -100.00      0.00  -100.00
+  FR 2026-01    0.00    17.89    -35.78      0.00   -17.89
+  Total         0.00  -132.11   -285.78      0.00  -417.89
+
+  """
+
+test "a settlement is explained as its preview was, from the kept settlements alone"
+    with scenarios {
+  with_example(() => {
+    settle_and_appeal()
+    expect run_command("explain case")
+      == CommandResult { stdout: "Preview of settlement 2 explained\n\n{appeal_explained}" }
+    expect io.list_names("case/settlements") == ["1.json"]
+
+    expect run_command(issue_second).exit_code == 0
+    for (name, _) in example { io.remove("case/{name}") }
+    expect run_command("explain case 2")
+      == CommandResult { stdout: "Settlement 2 explained\n\n{appeal_explained}" }
+    expect explained("1") == [
+      "DE 2026-01 600.00 0.00 0.00 0.00 600.00",
+      "DE 2026-02 100.00 0.00 0.00 0.00 100.00",
+      "FR 2026-01 125.25 0.00 0.00 0.00 125.25",
+      "US 2026-03 400.00 0.00 0.00 0.00 400.00",
+      "Total 1225.25 0.00 0.00 0.00 1225.25",
+    ]
+  })
+}
+
+test "only a settlement that was issued, or that preview would show, is explained" with scenarios {
+  with_example(() => {
+    expect run_command("explain case 1") == refused("settlement 1 hasn't been issued")
+    settle_twice_with_p4_overturned()
+    expect run_command("explain case 3") == refused("settlement 3 hasn't been issued")
+    expect run_command("explain case 0").exit_code == 2
+
+    add_row("verdicts.csv", "P9,1,supplier")
+    expect run_command("explain case")
+      == refused("part P9 has a verdict, but isn't among the samples")
+
+    // One that was lost had been issued, and a later one makes no difference to an earlier one.
+    second = run_command("explain case 2")
+    write_file("case/settlements/4.json", "")
+    expect run_command("explain case 3")
+      == refused(`"case/settlements/3.json": no such file or folder`)
+    expect run_command("explain case 2") == second and second.exit_code == 0
+  })
+}
+
+fn add_claim_and_renegotiate() {
+  add_row("claims.csv", "C6,DE,2026-01,100.01")
+  change_file("case/contract.json", `"min_samples": 3`, `"min_samples": 5`)
+  change_file("case/contract.json", `"fallback_percent": 40`, `"fallback_percent": 50`)
+}
+
+test "each of the four causes gets its own amount" with scenarios {
+  with_example(() => {
+    settle_and_appeal()
+    add_claim_and_renegotiate()
+    expect explained() == [
+      "DE 2026-01 66.67 -166.66 -166.67 0.00 -266.66",
+      "DE 2026-02 0.00 0.00 -100.00 133.33 33.33",
+      "FR 2026-01 0.00 17.89 -35.78 0.00 -17.89",
+      "US 2026-03 0.00 0.00 0.00 100.00 100.00",
+      "Total 66.67 -148.77 -302.45 233.33 -151.22",
+    ]
+  })
+}
+
+test "a group has a row if any amount isn't zero, even if they cancel" with scenarios {
+  with_example(() => {
+    expect run_command(issue_first).exit_code == 0
+    expect explained() == ["Total 0.00 0.00 0.00 0.00 0.00"]
+
+    add_row("claims.csv", "C6,DE,2026-01,900.00")
+    add_row("verdicts.csv", "P1,2,carmaker\nP2,2,supplier")
+    expect explained() == [
+      "DE 2026-01 600.00 0.00 -600.00 0.00 0.00",
+      "FR 2026-01 0.00 0.00 -31.31 0.00 -31.31",
+      "Total 600.00 0.00 -631.31 0.00 -31.31",
+    ]
+  })
+}
+
+test "a group with a line in only one settlement has its whole amount under Claims" with scenarios {
+  with_example(() => {
+    expect run_command(issue_first).exit_code == 0
+    change_file("case/claims.csv", "C4,FR,2026-01", "C4,FR,2026-02")
+    add_row("verdicts.csv", "P4,2,carmaker")
+    add_row("samples.csv", "P10,US,2026-03,accepted")
+    expect explained() == [
+      "DE 2026-02 0.00 0.00 -100.00 0.00 -100.00",
+      "FR 2026-01 -125.25 0.00 0.00 0.00 -125.25",
+      "FR 2026-02 93.94 0.00 0.00 0.00 93.94",
+      "Total -31.31 0.00 -100.00 0.00 -131.31",
+    ]
+  })
+}
+
+test "where the earlier contract gives no share, the previous step's stands" with scenarios {
+  with_example(() => {
+    remove_rows("claims.csv", "C5")
+    write_file(
+      "case/contract.json",
+      `{"min_samples": 8, "markets": {"DE": "Europe", "FR": "Europe", "US": "America"},`
+        + `"pooling": [{"area": "all_markets", "period": "year"}]}`,
+    )
+    expect settle_in_brief("--after 0 --billed 0") == "Settlement 1: The supplier pays 775.25."
+
+    change_file("case/samples.csv", "P3,DE,2026-01,accepted", "P3,DE,2026-01,thrown_out")
+    change_file("case/contract.json", `"FR":`, `"IT": "Europe", "FR":`)
+    add_row("samples.csv", "P9,IT,2026-01,accepted")
+    add_row("verdicts.csv", "P9,1,supplier")
+    expect explained() == [
+      "DE 2026-01 0.00 0.00 0.00 112.50 112.50",
+      "DE 2026-02 0.00 0.00 0.00 50.00 50.00",
+      "FR 2026-01 0.00 0.00 0.00 31.31 31.31",
+      "Total 0.00 0.00 0.00 193.81 193.81",
+    ]
+  })
+}
+
+const share_explained = """
+  Group       Claims    Share     Note
+  DE 2026-01   66.67  -333.33  -266.66
+  DE 2026-02    0.00    33.33    33.33
+  FR 2026-01    0.00   -17.89   -17.89
+  US 2026-03    0.00   100.00   100.00
+  Total        66.67  -217.89  -151.22
+
+  """
+
+test "next to an earlier build's settlement, the last three causes are one" with scenarios {
+  with_example(() => {
+    settle_and_appeal()
+    add_claim_and_renegotiate()
+    write_file("case/settlements/1.json", each(first_settlement, first_with_parts))
+    expect explained("1").last() == "Total 1225.25 0.00 1225.25"
+    expect run_command("explain case").stdout
+      == "Preview of settlement 2 explained\n\n{share_explained}"
+
+    expect run_command(issue_second).exit_code == 0
+    expect run_command("explain case 2").stdout == "Settlement 2 explained\n\n{share_explained}"
+
+    add_row("verdicts.csv", "P5,2,supplier")
+    expect explained().last() == "Total 0.00 0.00 269.12 0.00 269.12"
   })
 }

@@ -1,9 +1,10 @@
-// Lays out a settlement for people to read.
+// Lays out a settlement and its explanation for people to read.
 
 import printf
 import unicode
 import ./warranty/costs { Line }
 import ./warranty/drops { Drops }
+import ./warranty/explanations { Cause, Explanation }
 import ./warranty/notes { Note }
 import ./warranty/pooling { Basis }
 import ./warranty/warranty { Settlement }
@@ -25,6 +26,29 @@ pub fn describe_drops(dropped: Drops) -> Text {
   }
 
   text
+}
+
+pub fn describe_explanation(explanation: Explanation) -> Text {
+  causes = explanation.causes
+  groups = explanation.groups
+  var rows: List<List<Text>> = [row("Group", causes.map(cause => "{heading(cause)}"), "Note")]
+  for each in groups {
+    rows.push(row("{each.group}", causes.map(cause => "{each.amount(cause)}"), "{each.total()}"))
+  }
+
+  totals = causes.map(cause => "{groups.sum(each => each.amount(cause))}")
+  rows.push(row("Total", totals, "{groups.sum(each => each.total())}"))
+  unicode.format_table(rows, [:left, :right, :right, :right, :right, :right])
+}
+
+fn row(first: Str, middle: [Text], last: Str) -> List<Text> { ["{first}"] + middle + ["{last}"] }
+
+table heading(cause: Cause) -> Str {
+  :claims   => "Claims"
+  :samples  => "Samples"
+  :verdicts => "Verdicts"
+  :contract => "Contract"
+  :share    => "Share"
 }
 
 fn describe_lines(lines: [Line]) -> Text {
