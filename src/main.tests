@@ -227,7 +227,7 @@ test "the largest total is debited and credited, and a cent more is refused" wit
     expect preview_changed("claims.csv", "C1", "C2,DE,2026-01,0.01\nC1")
       == refused("the claim costs add up to more than an amount can hold")
     expect settle_in_brief("--after 0 --billed 0") == "Settlement 1: The supplier pays {largest}."
-    expect explained("1").last() == "Total {largest} 0.00 0.00 0.00 {largest}"
+    expect explained("1")[1] == "Total {largest} 0.00 0.00 0.00 {largest}"
 
     change_file("case/claims.csv", "9999-12", "0000-01")
     expect settle_in_brief("--after 1 --billed {largest}")
@@ -769,6 +769,9 @@ const appeal_explained = """
   FR 2026-01    0.00    17.89    -35.78      0.00   -17.89
   Total         0.00  -132.11   -285.78      0.00  -417.89
 
+  Part P3: DE 2026-01 carmaker -> DE 2026-01 thrown_out
+  Part P4: DE 2026-02 supplier -> DE 2026-02 carmaker
+
   """
 
 test "a settlement is explained as its preview was, from the kept settlements alone"
@@ -789,6 +792,15 @@ test "a settlement is explained as its preview was, from the kept settlements al
       "FR 2026-01 125.25 0.00 0.00 0.00 125.25",
       "US 2026-03 400.00 0.00 0.00 0.00 400.00",
       "Total 1225.25 0.00 0.00 0.00 1225.25",
+      "",
+      "Part P1: absent -> DE 2026-01 supplier",
+      "Part P2: absent -> DE 2026-01 supplier",
+      "Part P3: absent -> DE 2026-01 carmaker",
+      "Part P4: absent -> DE 2026-02 supplier",
+      "Part P5: absent -> DE 2026-02 carmaker",
+      "Part P6: absent -> DE 2026-02 no_fault_found",
+      "Part P7: absent -> DE 2026-02 carmaker",
+      "Part P8: absent -> FR 2026-01 supplier",
     ]
   })
 }
@@ -829,6 +841,9 @@ test "each of the four causes gets its own amount" with scenarios {
       "FR 2026-01 0.00 17.89 -35.78 0.00 -17.89",
       "US 2026-03 0.00 0.00 0.00 100.00 100.00",
       "Total 66.67 -148.77 -302.45 233.33 -151.22",
+      "",
+      "Part P3: DE 2026-01 carmaker -> DE 2026-01 thrown_out",
+      "Part P4: DE 2026-02 supplier -> DE 2026-02 carmaker",
     ]
   })
 }
@@ -844,6 +859,8 @@ test "a group has a row if any amount isn't zero, even if they cancel" with scen
       "DE 2026-01 600.00 0.00 -600.00 0.00 0.00",
       "FR 2026-01 0.00 0.00 -31.31 0.00 -31.31",
       "Total 600.00 0.00 -631.31 0.00 -31.31",
+      "",
+      "Part P1: DE 2026-01 supplier -> DE 2026-01 carmaker",
     ]
   })
 }
@@ -859,6 +876,9 @@ test "a group with a line in only one settlement has its whole amount under Clai
       "FR 2026-01 -125.25 0.00 0.00 0.00 -125.25",
       "FR 2026-02 93.94 0.00 0.00 0.00 93.94",
       "Total -31.31 0.00 -100.00 0.00 -131.31",
+      "",
+      "Part P10: absent -> US 2026-03 pending",
+      "Part P4: DE 2026-02 supplier -> DE 2026-02 carmaker",
     ]
   })
 }
@@ -882,6 +902,9 @@ test "where the earlier contract gives no share, the previous step's stands" wit
       "DE 2026-02 0.00 0.00 0.00 50.00 50.00",
       "FR 2026-01 0.00 0.00 0.00 31.31 31.31",
       "Total 0.00 0.00 0.00 193.81 193.81",
+      "",
+      "Part P3: DE 2026-01 carmaker -> DE 2026-01 thrown_out",
+      "Part P9: absent -> IT 2026-01 supplier",
     ]
   })
 }
@@ -909,6 +932,20 @@ test "next to an earlier build's settlement, the last three causes are one" with
     expect run_command("explain case 2").stdout == "Settlement 2 explained\n\n{share_explained}"
 
     add_row("verdicts.csv", "P5,2,supplier")
-    expect explained().last() == "Total 0.00 0.00 269.12 0.00 269.12"
+    expect explained().last_items(3) == [
+      "Total 0.00 0.00 269.12 0.00 269.12",
+      "",
+      "Part P5: DE 2026-02 carmaker -> DE 2026-02 supplier",
+    ]
+  })
+}
+
+test "a changed part takes one line, whatever its id and its market hold" with scenarios {
+  with_example(() => {
+    change_file("case/contract.json", `"FR":`, `"I\tT": "Asia", "FR":`)
+    add_row("samples.csv", "\"P 9\nü\",I\tT,2026-01,accepted")
+    expect run_command(issue_first).exit_code == 0
+    change_file("case/samples.csv", "\"P 9\nü\",I\tT,2026-01,accepted\n", "")
+    expect explained()[1..] == ["", "Part P 9\u{fffd}ü: I\u{fffd}T 2026-01 pending -> absent"]
   })
 }

@@ -2,11 +2,13 @@
 
 import printf
 import unicode
+import ./warranty/changes { PartChange }
 import ./warranty/costs { Line }
 import ./warranty/drops { Drops }
 import ./warranty/explanations { Cause, Explanation }
 import ./warranty/notes { Note }
 import ./warranty/pooling { Basis }
+import ./warranty/sampling { State }
 import ./warranty/warranty { Settlement }
 
 pub fn describe(settlement: Settlement) -> Text {
@@ -39,6 +41,28 @@ pub fn describe_explanation(explanation: Explanation) -> Text {
   totals = causes.map(cause => "{groups.sum(each => each.amount(cause))}")
   rows.push(row("Total", totals, "{groups.sum(each => each.total())}"))
   unicode.format_table(rows, [:left, :right, :right, :right, :right, :right])
+    + describe_changes(explanation.parts)
+}
+
+fn describe_changes(changed: [PartChange]) -> Text {
+  if changed.is_empty() { return "" }
+
+  var text = "\n"
+  for part in changed {
+    line = "Part {part.id}: {describe_state(part.before)} -> {describe_state(part.after)}"
+    text.add("{printf.replace_control_chars(line)}\n")
+  }
+
+  text
+}
+
+fn describe_state(state: State?) -> Text {
+  present = state else return "absent"
+  match present.outcome {
+    :thrown_out => "{present.group} thrown_out"
+    :pending => "{present.group} pending"
+    :found(finding) => "{present.group} {finding}"
+  }
 }
 
 fn row(first: Str, middle: [Text], last: Str) -> List<Text> { ["{first}"] + middle + ["{last}"] }

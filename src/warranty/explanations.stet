@@ -1,11 +1,12 @@
 // Why each note was issued, going by its settlement and the one before it.
 pub module
 
+import ./changes { PartChange }
 import ./contracts { Contract }
 import ./costs { Line }
-import ./groups { Group, Name }
+import ./groups { Group }
 import ./pooling { Basis, Pools }
-import ./sampling { Part, State, ValidSample }
+import ./sampling { Part, State }
 import ./shares { Cost, Money }
 import ./warranty { Settlement }
 
@@ -26,6 +27,8 @@ pub data Explanation {
   causes: List<Cause>,
   // The groups that have an amount that isn't zero, in order of market and month.
   groups: List<Breakdown>,
+  // The parts whose state changed, in order of id. It's empty if `causes` has `share`.
+  parts: List<PartChange>,
 }
 
 pub fn Breakdown.amount(self, cause: Cause) -> Money {
@@ -53,6 +56,7 @@ pub fn between(previous: Settlement?, next: Settlement) -> Explanation {
         group => break_down(group, was.get(group) else no_line, now.get(group) else no_line, replay)
       )
       .filter(breakdown => breakdown.steps.any(step => step.amount != 0)),
+    parts: if replay is none { [] } else { changes.between(earlier.parts, next.parts) },
   }
 }
 
@@ -116,12 +120,12 @@ fn Replay.between(earlier: Settlement, next: Settlement) -> Replay? {
   contract = try earlier.contract
   if next.contract is none { return none }
 
-  was = Map.of(earlier.parts, part => (part.id, part.state))
+  was = changes.states_by_id(earlier.parts)
   covered = next.parts.filter(part => {
     part.state is some(state) and contract.markets.has(state.group.market)
   })
 
-  unjudged = covered.map(part => with_earlier_finding(part, was.get(part.id) else none))
+  unjudged = covered.map(part => with_earlier_finding(part, was.get(part.id)))
   Replay {
     samples: Pools.new(contract, sampling.valid_among(unjudged)),
     verdicts: Pools.new(contract, sampling.valid_among(covered)),

@@ -1,12 +1,13 @@
 // Compares whole histories of settlements with a slow model, which shares no code with the library.
 import random
+import ./changes { PartChange }
 import ./contracts { Area, Contract, Percent, Period, Step }
 import ./costs { Claim }
 import ./explanations { Explanation }
 import ./fixtures { example_contract, from_earlier_build }
 import ./groups { Group }
 import ./refusals { Refusal }
-import ./sampling { Finding, Sample, Verdict }
+import ./sampling { Finding, Sample, State, Verdict }
 import ./warranty { Facts, Ledger, Settlement }
 import ./shares { Money }
 
@@ -249,19 +250,40 @@ fn Case.amounts_since(self, earlier: Case, place: Place) -> List<Int> {
   List.filled_by(4, at => portions[at + 1] - portions[at])
 }
 
+fn Model.state(self, n: Int) -> State? {
+  part = try @parts.get(n)
+  group = part.place.group()
+  if part.is_thrown_out { return State { group, outcome: :thrown_out } }
+  finding = part.findings.last() else return State { group, outcome: :pending }
+  State { group, outcome: :found(finding) }
+}
+
+fn Model.changes_since(self, earlier: Model) -> List<PartChange> {
+  List
+    .filled_by(max(@parts.size, earlier.parts.size), n => PartChange {
+      id: "P{n}",
+      before: earlier.state(n),
+      after: @state(n),
+    })
+    .filter(part => part.before != part.after)
+    .sorted_by(part => part.id[..])
+}
+
 fn explain_and_compare(earlier: Case, today: Case, previous: Settlement?, next: Settlement) {
   amounts = Place.all.map(place => (place.group(), today.amounts_since(earlier, place)))
   explanation = explanations.between(previous, next)
   expect explanation.in_cents() == amounts.filter(((_, row)) => row.any(cents => cents != 0))
   expect explanation.groups.filter(row => row.total() != 0).map(row => (row.group, row.total()))
     == next.notes.map(note => (note.group, note.change()))
+  expect explanation.parts == today.model.changes_since(earlier.model)
 
   merged = amounts
     .map(((group, row)) => (group, copy [row[0], row[1..].sum()][..]))
     .filter(((_, row)) => row.any(cents => cents != 0))
-  expect explanations.between(previous, from_earlier_build(next)).in_cents() == merged
+  brief = explanations.between(previous, from_earlier_build(next))
+  expect brief.in_cents() == merged and brief.parts.is_empty()
   if previous is some(settlement) {
-    expect explanations.between(from_earlier_build(settlement), next).in_cents() == merged
+    expect explanations.between(from_earlier_build(settlement), next) == brief
   }
 }
 
