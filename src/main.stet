@@ -3,12 +3,15 @@
 import cli
 import error
 import io
+import printf
+import time
 import ./archive
 import ./inputs { CostCell }
 import ./report
 import ./warranty/books { Books }
 import ./warranty/drops
 import ./warranty/explanations
+import ./warranty/groups { Group, Name }
 import ./warranty/notes
 import ./warranty/warranty { Ledger, Settlement }
 
@@ -28,7 +31,7 @@ type Command =
   | settle(folder: cli.File, SettleOptions)    // issue the next settlement, if anything has changed
   | show(folder: cli.File, number: Number)     // print a settlement that was issued
   // print the causes of a settlement's notes, or of the preview's
-  | explain(folder: cli.File, number: Number?)
+  | explain(folder: cli.File, number: Number?, ExplainOptions)
 
 type Number = Int where it >= 1
 type Count = Int where it >= 0
@@ -44,7 +47,30 @@ data SettleOptions {
   dropped: Count = 0,  // how many claims and parts preview lists as dropped
 }
 
+data ExplainOptions {
+  group: GroupName?,  // show each step of one group, such as "DE 2026-01"
+}
+
+data GroupName { group: Group }
+
+GroupName is Shown {
+  fn text(self) -> Text { "{@group}" }
+}
+
+GroupName is FromText {
+  misfit = "must be a market and a month, such as \"DE 2026-01\""
+
+  // A market may have spaces of its own.
+  fn read(text: Str) -> GroupName? {
+    (market, month) = text.cut_last(' ')
+    GroupName {
+      group: Group { market: try Name.of(market), month: try time.YearMonth.parse(try month) },
+    }
+  }
+}
+
 Command is cli.Cli
+ExplainOptions is cli.Cli { group as "--group GROUP" }
 PreviewOptions is cli.Cli { after as "--after N", billed as "--billed AMOUNT" }
 
 SettleOptions is cli.Cli {
@@ -140,21 +166,25 @@ fn show(folder: Path, number: Number) -> Text {
   describe_issued(archive.read(folder, number).latest else panic("at least one was read"))
 }
 
-fn explain(folder: Path, number: Number?) -> Text {
+fn explain(folder: Path, number: Number?, group: Group?) -> Text {
   claim never uses files except [files.read]
 
   if number is some(issued) {
     (previous, settlement) = archive.read_with_previous(folder, issued)
-    return describe_causes("Settlement", previous, settlement)
+    return describe_causes("Settlement", previous, settlement, group)
   }
 
   history = archive.read(folder, archive.last_number(folder))
-  describe_causes("Preview of settlement", history.latest, next_settlement(folder, history.ledger))
+  next = next_settlement(folder, history.ledger)
+  describe_causes("Preview of settlement", history.latest, next, group)
 }
 
-fn describe_causes(title: Str, previous: Settlement?, next: Settlement) -> Text {
-  "{title} {next.number} explained\n\n"
+fn describe_causes(title: Str, previous: Settlement?, next: Settlement, only: Group?) -> Text {
+  group = only else return "{title} {next.number} explained\n\n"
     + report.describe_explanation(explanations.between(previous, next))
+
+  "{title} {next.number} explained for {printf.replace_control_chars(group.text())}\n\n"
+    + report.describe_group(explanations.for_group(previous, next, group))
 }
 
 fn describe_issued(settlement: Settlement) -> Text {
@@ -167,7 +197,7 @@ fn main() -> u8 {
     :preview(folder, options) => preview(folder.path(), options)
     :settle(folder, options) => settle(folder.path(), options)
     :show(folder, number) => show(folder.path(), number)
-    :explain(folder, number) => explain(folder.path(), number)
+    :explain(folder, number, options) => explain(folder.path(), number, options.group?.group)
   } catch e {
     return io.report(1, "warranty: {e}")
   }

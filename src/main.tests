@@ -880,6 +880,18 @@ test "a group with a line in only one settlement has its whole amount under Clai
       "Part P10: absent -> US 2026-03 pending",
       "Part P4: DE 2026-02 supplier -> DE 2026-02 carmaker",
     ]
+    expect explained(`--group "FR 2026-02"`) == [
+      "Before 0.00 0.00",
+      "Claims 250.50 93.94 3/8 pooled by region and year",
+      "",
+      "Part P4: DE 2026-02 supplier -> DE 2026-02 carmaker",
+    ]
+    expect explained(`--group "FR 2026-01"`) == [
+      "Before 250.50 125.25 4/8 pooled by region and year",
+      "Claims 0.00 0.00",
+      "",
+      "Part P4: DE 2026-02 supplier -> DE 2026-02 carmaker",
+    ]
   })
 }
 
@@ -906,6 +918,11 @@ test "where the earlier contract gives no share, the previous step's stands" wit
       "Part P3: DE 2026-01 carmaker -> DE 2026-01 thrown_out",
       "Part P9: absent -> IT 2026-01 supplier",
     ]
+    expect explained(`--group "DE 2026-02"`)[2..5] == [
+      "Samples 400.00 200.00 4/8 pooled by all_markets and year",
+      "Verdicts 400.00 200.00 4/8 pooled by all_markets and year",
+      "Contract 400.00 250.00 5/8 pooled by all_markets and year",
+    ]
   })
 }
 
@@ -930,6 +947,11 @@ test "next to an earlier build's settlement, the last three causes are one" with
 
     expect run_command(issue_second).exit_code == 0
     expect run_command("explain case 2").stdout == "Settlement 2 explained\n\n{share_explained}"
+    expect explained(`2 --group "DE 2026-01"`) == [
+      "Before 900.00 600.00 2/3 of its own samples",
+      "Claims 1000.01 666.67 2/3 of its own samples",
+      "Share 1000.01 333.34 2/6 pooled by market and quarter",
+    ]
 
     add_row("verdicts.csv", "P5,2,supplier")
     expect explained().last_items(3) == [
@@ -947,5 +969,60 @@ test "a changed part takes one line, whatever its id and its market hold" with s
     expect run_command(issue_first).exit_code == 0
     change_file("case/samples.csv", "\"P 9\nü\",I\tT,2026-01,accepted\n", "")
     expect explained()[1..] == ["", "Part P 9\u{fffd}ü: I\u{fffd}T 2026-01 pending -> absent"]
+  })
+}
+
+test "one group is shown step by step, with the changed parts that count in it" with scenarios {
+  with_example(() => {
+    settle_and_appeal()
+    steps = """
+      Step        Cost  Supplier  Share
+      Before    900.00    600.00  2/3 of its own samples
+      Claims    900.00    600.00  2/3 of its own samples
+      Samples   900.00    450.00  3/6 pooled by market and quarter
+      Verdicts  900.00    300.00  2/6 pooled by market and quarter
+      Contract  900.00    300.00  2/6 pooled by market and quarter
+
+      Part P3: DE 2026-01 carmaker -> DE 2026-01 thrown_out
+      Part P4: DE 2026-02 supplier -> DE 2026-02 carmaker
+
+      """
+    expect run_command(`explain case --group "DE 2026-01"`)
+      == CommandResult { stdout: "Preview of settlement 2 explained for DE 2026-01\n\n{steps}" }
+    expect run_command(issue_second).exit_code == 0
+    expect run_command(`explain case 2 --group "DE 2026-01"`)
+      == CommandResult { stdout: "Settlement 2 explained for DE 2026-01\n\n{steps}" }
+
+    expect explained(`2 --group "DE 2026-02"`)[5..]
+      == ["", "Part P4: DE 2026-02 supplier -> DE 2026-02 carmaker"]
+    expect explained(`2 --group "US 2026-03"`)
+      == ["Before", "Claims", "Samples", "Verdicts", "Contract"].map(
+        step => "{step} 1000.00 400.00 40.00% fallback"
+      )
+    expect run_command(`explain case 2 --group "FR 2026-02"`)
+      == refused(`"FR 2026-02" has no line in this settlement or in the one before it`)
+  })
+}
+
+test "a group's month is its last word, and a malformed one is a wrong command line"
+    with scenarios {
+  with_example(() => {
+    change_file("case/contract.json", `"US"`, `"U\tS 2026-01"`)
+    change_file("case/claims.csv", "US", "U\tS 2026-01")
+    expect run_command("explain case --group \"U\tS 2026-01 2026-03\"").stdout == """
+      Preview of settlement 1 explained for U\u{fffd}S 2026-01 2026-03
+
+      Step       Cost  Supplier  Share
+      Before     0.00      0.00
+      Claims  1000.00    400.00  40.00% fallback
+
+      """
+
+    for group in [
+      "DE", "", "2026-01", " 2026-01", "DE ", "DE 2026-13", "DE 2026-1", "DE 2026-01-01",
+      "2026-01 DE",
+    ] {
+      expect run_command("explain case --group \"{group}\"").exit_code == 2
+    }
   })
 }

@@ -5,7 +5,7 @@ import unicode
 import ./warranty/changes { PartChange }
 import ./warranty/costs { Line }
 import ./warranty/drops { Drops }
-import ./warranty/explanations { Cause, Explanation }
+import ./warranty/explanations { Cause, Explanation, GroupExplanation, Stage }
 import ./warranty/notes { Note }
 import ./warranty/pooling { Basis }
 import ./warranty/sampling { State }
@@ -42,6 +42,23 @@ pub fn describe_explanation(explanation: Explanation) -> Text {
   rows.push(row("Total", totals, "{groups.sum(each => each.total())}"))
   unicode.format_table(rows, [:left, :right, :right, :right, :right, :right])
     + describe_changes(explanation.parts)
+}
+
+pub fn describe_group(explanation: GroupExplanation) -> Text {
+  breakdown = explanation.breakdown
+  var rows: List<List<Text>> = [
+    ["Step", "Cost", "Supplier", "Share"],
+    stage_row("Before", breakdown.before),
+  ]
+  for step in breakdown.steps { rows.push(stage_row(heading(step.cause), step.after)) }
+
+  unicode.format_table(rows, [:left, :right, :right]) + describe_changes(explanation.parts)
+}
+
+fn stage_row(name: Str, stage: Stage) -> List<Text> {
+  var cells: List<Text> = ["{name}", "{stage.cost}", "{stage.supplier}"]
+  if stage.basis is some(basis) { cells.push(describe_basis(basis)) }
+  cells
 }
 
 fn describe_changes(changed: [PartChange]) -> Text {

@@ -6,6 +6,7 @@ import ./contracts { Contract }
 import ./costs { Line }
 import ./groups { Group }
 import ./pooling { Basis, Pools }
+import ./refusals { Refusal }
 import ./sampling { Part, State }
 import ./shares { Cost, Money }
 import ./warranty { Settlement }
@@ -28,6 +29,12 @@ pub data Explanation {
   // The groups that have an amount that isn't zero, in order of market and month.
   groups: List<Breakdown>,
   // The parts whose state changed, in order of id. It's empty if `causes` has `share`.
+  parts: List<PartChange>,
+}
+
+pub data GroupExplanation {
+  breakdown: Breakdown,
+  // The parts whose state changed and that count in one of the breakdown's shares, in order of id.
   parts: List<PartChange>,
 }
 
@@ -58,6 +65,40 @@ pub fn between(previous: Settlement?, next: Settlement) -> Explanation {
       .filter(breakdown => breakdown.steps.any(step => step.amount != 0)),
     parts: if replay is none { [] } else { changes.between(earlier.parts, next.parts) },
   }
+}
+
+// Explains one group, even if all its amounts are zero.
+pub fn for_group(previous: Settlement?, next: Settlement, group: Group) -> GroupExplanation
+    fails Refusal {
+  earlier = previous else nothing
+  before = stages(earlier.lines).get(group) else no_line
+  after = stages(next.lines).get(group) else no_line
+  if before.basis is none and after.basis is none { fail Refusal.no_line(group) }
+
+  replay = Replay.between(earlier, next)
+  breakdown = break_down(group, before, after, replay)
+  (some(pools), some(earlier_contract), some(contract)) = (replay, earlier.contract, next.contract)
+    else return GroupExplanation { breakdown, parts: [] }
+
+  // Samples and Verdicts draw on the same parts. If they have no share of their own, the one that
+  // stands is still made of the earlier parts.
+  has_both_lines = before.basis is not none and after.basis is not none
+  replayed = if has_both_lines { pools.samples.basis_for(group) } else { none }
+  parts = changes.between(earlier.parts, next.parts).filter(part => {
+    counts_in(part.before, before.basis, earlier_contract, group)
+      or counts_in(part.after, replayed, earlier_contract, group)
+      or counts_in(part.after, after.basis, contract, group)
+  })
+
+  GroupExplanation { breakdown, parts }
+}
+
+// Whether a part in this state is one of the valid samples behind the group's share.
+fn counts_in(state: State?, basis: Basis?, contract: Contract, group: Group) -> Bool {
+  (some(part), some(share)) = (state, basis) else return false
+  part.finding() is not none
+    and contract.markets.has(part.group.market)
+    and share.draws_on(contract, group, part.group)
 }
 
 // What the first settlement is compared with. It has a contract, so that it isn't taken for an

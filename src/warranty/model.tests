@@ -9,7 +9,7 @@ import ./groups { Group }
 import ./refusals { Refusal }
 import ./sampling { Finding, Sample, State, Verdict }
 import ./warranty { Facts, Ledger, Settlement }
-import ./shares { Money }
+import ./shares { Money, Share }
 
 // These are in order of market and month.
 table Place | market: Str | month: Str | quarter: Str | half: Str | year: Int {
@@ -287,6 +287,37 @@ fn explain_and_compare(earlier: Case, today: Case, previous: Settlement?, next: 
   }
 }
 
+fn explain_place_and_compare(
+  earlier: Case,
+  today: Case,
+  previous: Settlement?,
+  next: Settlement,
+  place: Place,
+) {
+  with_line = [earlier, today].filter(case => case.model.cents(place) is not none)
+  if with_line.is_empty() {
+    expect explanations.for_group(previous, next, place.group()) fails :no_line(_)
+    return
+  }
+
+  shown = today.shares_since(earlier, place)
+    else with_line.filter_map(case => case.model.share(case.contract, place))
+  counted = shown.flat_map(share => share.parts.map(n => "P{n}"))
+  explanation = explanations.for_group(previous, next, place.group())
+  expect explanation.parts
+    == today.model.changes_since(earlier.model).filter(part => counted.has(part.id))
+
+  breakdown = explanation.breakdown
+  expect breakdown.steps.map(step => step.amount.units)
+    == today.amounts_since(earlier, place)[..shown.size]
+  expect not explanation.parts.is_empty()
+    or (breakdown.amount(:samples) == 0 and breakdown.amount(:verdicts) == 0)
+  if with_line.size == 2 {
+    expect breakdown.steps.map(step => step.after.basis?.share())
+      == shown.map(share => some(Share { numerator: share.faults, denominator: share.out_of }))
+  }
+}
+
 fn Explanation.in_cents(self) -> List<(Group, List<Int>)> {
   @groups.map(row => (row.group, @causes.map(cause => row.amount(cause).units)))
 }
@@ -325,6 +356,10 @@ test "each explanation in a long history agrees with the model" {
 
     next = ledger.settle(today.contract, today.model.facts()) catch :no_share(_) { continue }
     explain_and_compare(earlier, today, previous, next)
+    for place in Place.all {
+      explain_place_and_compare(earlier, today, previous, next, place)
+    }
+
     ledger.record(next)
     previous = next
     earlier = today

@@ -31,6 +31,15 @@ pub fn Basis.share(self) -> Share {
   }
 }
 
+// Whether a valid sample from the group `other` counts in this basis of `group`'s share.
+internal fn Basis.draws_on(self, contract: Contract, group: Group, other: Group) -> Bool {
+  match self {
+    :own(_) => other == group
+    :pooled(step, _) => contract.pool_of(step, group) == contract.pool_of(step, other)
+    :fallback(_) => false
+  }
+}
+
 // A party that no sample points to pays nothing, however the cost is rounded.
 pub proof fn the_blameless_pay_nothing(tally: Evidence, cost: Cost) {
   claim if tally.supplier_faults == 0 { Basis.own(tally).share().split(cost).supplier == 0 }

@@ -1,4 +1,4 @@
-// The reasons why a settlement can't be made.
+// The reasons why a settlement can't be made or explained.
 pub module
 
 import ./books { Books }
@@ -16,6 +16,7 @@ pub type Refusal =
   | inconsistent_settlement(number: Int)
   | books_differ(given: Books, kept: Books)
   | unconfirmed_drops(claims: Size, parts: Size, confirmed: Int)
+  | no_line(Group)
 
 pub Refusal is Shown {
   fn text(self) -> LogLine {
@@ -36,6 +37,7 @@ pub Refusal is Shown {
         "your books end at {given}, but the settlements that are kept end at {kept}"
       :unconfirmed_drops(claims, parts, confirmed) =>
         "{claims + parts} dropped (claims: {claims}, parts: {parts}), but {confirmed} confirmed"
+      :no_line(group) => "{group} has no line in this settlement or in the one before it"
     }
   }
 }

@@ -267,7 +267,7 @@ pub spec fn Facts.justify(self, refusal: Refusal, contract: Contract) -> Bool {
     :repeated_claim(_) | :costs_too_large | :no_share(_) =>
       costs.justify(refusal, contract, @claims, sampling.valid_samples(@samples, @verdicts))
     :out_of_sequence(_, _) | :inconsistent_settlement(_) => false
-    :books_differ(_, _) | :unconfirmed_drops(_, _, _) => false
+    :books_differ(_, _) | :unconfirmed_drops(_, _, _) | :no_line(_) => false
   }
 }
 
