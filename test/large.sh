@@ -1,6 +1,7 @@
 #!/bin/sh
 set -e
-# Settles a million claims in 6,000 groups with the built program, and then overturns every verdict.
+# Settles a million claims in 6,000 groups with the built program, and then overturns every verdict
+# and explains that.
 claims=${CLAIMS:-1000000}
 
 mkdir case
@@ -46,12 +47,20 @@ test $((supplier + carmaker)) -eq "$cost"
 # With no fault left, the supplier gets back just what it paid, and only once.
 cat appeals >> case/verdicts.csv
 billed=$(awk '/^Total/ { print $4 }' first)
+"$PROGRAM" explain case > previewed
 "$PROGRAM" settle case --after 1 --billed "$billed" > second
 test "$(tail -n 1 second | tr -d .)" = "The supplier gets back $supplier"
 test "$("$PROGRAM" settle case --after 2 --billed 0)" = "Nothing has changed since settlement 2."
 
 "$PROGRAM" show case 1 > shown
 cmp first shown
+
+# The whole credit is put down to the verdicts, and every part that blamed the supplier is named.
+"$PROGRAM" explain case 2 > explained
+sed '1s/Preview of s/S/' previewed | cmp - explained
+test "$(grep '^Total' explained | tr -s ' ')" = "Total 0.00 0.00 -$billed 0.00 -$billed"
+test "$(grep -c '^Part .* supplier -> .* carmaker$' explained)" -eq 16667
+"$PROGRAM" explain case 2 --group 'M0 2016-01' | grep -q '^Part P0: M0 2016-01 supplier -> '
 
 # Losing every row is refused, and preview lists them all.
 for name in claims samples verdicts; do
