@@ -1,6 +1,8 @@
 // Where each group's share comes from.
 pub module
 
+part proofs/pooling
+
 import ./contracts { Contract, Percent, Pool, Step }
 import ./groups { Group }
 import ./sampling { ValidSample }

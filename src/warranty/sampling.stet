@@ -1,6 +1,8 @@
 // Which returned parts count, and whose fault each one was.
 pub module
 
+part proofs/sampling
+
 import ./groups { Group, Name }
 import ./refusals { Refusal }
 import ./repeats { first_repeat }
@@ -67,12 +69,28 @@ internal fn find_valid(samples: [Sample], verdicts: [Verdict]) -> List<ValidSamp
 // Returns a Part for each sample, in order of id.
 internal fn list_parts(samples: [Sample], verdicts: [Verdict]) -> List<Part> {
   proved require samples.all_distinct(sample => sample.part)
+  proved require every part: Name {
+    every revision: Int { not are_tied(verdicts, part, revision) }
+  }
+
   claim result.all_distinct(part => part.id)
   claim are_parts_of(result, samples, verdicts)
+  claim have_states_of(result, samples, verdicts)
+  claim is_permutation(kept_samples(result), valid_samples(samples, verdicts))
 
   latest = latest_verdicts(verdicts)
+  prove every part, verdict in latest {
+    (verdict.finding is :supplier) == blames_supplier(verdicts, part)
+  } by {
+    the_highest_revision_decides(verdicts, verdict)
+  }
+
   var parts = samples.map(sample => sample.to_part(latest.get(sample.part)))
+  spec unsorted = parts
+  prove have_states_of(parts, samples, verdicts)
+  proof states_give_the_valid_samples(parts, samples, verdicts)
   parts.sort_by(part => part.id[..])
+  proof order_is_ignored(parts, unsorted)
   parts
 }
 
@@ -201,6 +219,24 @@ pub spec fn kept_samples(parts: [Part]) -> [ValidSample] {
 pub spec fn are_parts_of(parts: [Part], samples: [Sample], verdicts: [Verdict]) -> Bool {
   samples.all(sample => parts.any(part => part.id == sample.part)) and every part in parts {
     samples.any(sample => sample.part == part.id) and part.has_highest_revision(verdicts)
+  }
+}
+
+// Whether each part has its sample's group, and the outcome that its status and its verdicts give.
+pub spec fn have_states_of(parts: [Part], samples: [Sample], verdicts: [Verdict]) -> Bool {
+  every part in parts {
+    any sample in samples { part.has_state_of(sample, verdicts) }
+  }
+}
+
+spec fn Part.has_state_of(self, sample: Sample, verdicts: [Verdict]) -> Bool {
+  state = @state else return false
+  @id == sample.part and state.group == sample.group and match state.outcome {
+    :thrown_out => sample.status is :thrown_out
+    :pending => sample.status is :accepted and not has_verdict(verdicts, @id)
+    :found(finding) => sample.status is :accepted and any verdict in verdicts {
+      verdict.part == @id and verdict.finding == finding and not is_overturned(verdicts, verdict)
+    }
   }
 }
 

@@ -89,6 +89,12 @@ pub fn Ledger.settle(self, contract: Contract, facts: Facts) -> Settlement fails
   // It keeps what's needed to tell whether the next one drops anything.
   claim if succeeds { result.lists(facts) }
 
+  // It keeps what's needed to explain it.
+  claim if succeeds {
+    result.contract == contract
+      and sampling.have_states_of(result.parts, facts.samples, facts.verdicts)
+  }
+
   // Only a group that has claims gets a line.
   claim if succeeds {
     every line in result.lines { line.claims.size > 0 }
@@ -143,11 +149,19 @@ pub fn Ledger.settle(self, contract: Contract, facts: Facts) -> Settlement fails
 
   valid = sampling.find_valid(facts.samples, facts.verdicts)
   lines = costs.apportion(contract, facts.claims, valid)
+  parts = sampling.list_parts(facts.samples, facts.verdicts)
+  prove every line in lines { contract.markets.has(line.group.market) }
+  prove every line in lines {
+    line.basis.follows(contract, sampling.kept_samples(parts), line.group)
+  } by {
+    pooling.order_is_ignored(line.basis, contract, valid, sampling.kept_samples(parts), line.group)
+  }
+
   Settlement {
     number: @next_number(),
     notes: notes_between(@balances, supplier_portions(lines)),
     lines,
-    parts: sampling.list_parts(facts.samples, facts.verdicts),
+    parts,
     contract,
   }
 }
