@@ -4,7 +4,7 @@ import file_details
 import io
 import json
 import ./inputs { InvalidFile }
-import ./warranty/costs
+import ./warranty/explanations
 import ./warranty/warranty { Ledger, Settlement }
 
 pub data History { ledger: Ledger, latest: Settlement? }
@@ -41,8 +41,10 @@ pub fn read(folder: Path, last: Int) -> History {
   claim if succeeds { result.ledger.last_number == max(last, 0) }
   claim if succeeds { (result.latest?.number else 0) == result.ledger.last_number }
   claim if succeeds and result.latest is some(latest) {
-    result.ledger.has_billed(latest.lines) and costs.are_sound(latest.lines)
+    result.ledger.has_billed(latest.lines) and latest.is_sound()
   }
+
+  claim if succeeds and result.latest is none { result.ledger.has_billed([]) }
 
   var history = History { ledger: Ledger.new(), latest: none }
   for number in 1..=last {
@@ -56,6 +58,13 @@ pub fn read(folder: Path, last: Int) -> History {
 
 // Reads and checks the settlements up to `number`. Returns the one before it, if any, and that one.
 pub fn read_with_previous(folder: Path, number: Int) -> (Settlement?, Settlement) {
+  require number >= 1
+  claim if succeeds {
+    result.1.number == number and (result.0?.number else 0) == number - 1
+  }
+
+  claim if succeeds { explanations.are_consecutive(result.0, result.1) }
+
   if number > last_number(folder) { fail NotIssued { number } }
 
   var history = read(folder, number - 1)

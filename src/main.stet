@@ -180,6 +180,9 @@ fn explain(folder: Path, number: Number?, group: Group?) -> Text {
 }
 
 fn describe_causes(title: Str, previous: Settlement?, next: Settlement, only: Group?) -> Text {
+  // All that's proved of an explanation depends on this.
+  proved require explanations.are_consecutive(previous, next)
+
   group = only else return "{title} {next.number} explained\n\n"
     + report.describe_explanation(explanations.between(previous, next))
 

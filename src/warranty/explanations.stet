@@ -1,10 +1,13 @@
 // Why each note was issued, going by its settlement and the one before it.
 pub module
 
+part explanation_rules, proofs/explanations
+
 import ./changes { PartChange }
 import ./contracts { Contract }
 import ./costs { Line }
-import ./groups { Group }
+import ./groups { Group, Name }
+import ./notes
 import ./pooling { Basis, Pools }
 import ./refusals { Refusal }
 import ./sampling { Part, State }
@@ -47,22 +50,58 @@ pub fn Breakdown.total(self) -> Money { @steps.sum(step => step.amount) }
 
 // `previous` is the settlement just before `next`, or none if `next` is the first.
 pub fn between(previous: Settlement?, next: Settlement) -> Explanation {
+  claim if are_consecutive(previous, next) {
+    every row in result.groups { row.takes_the_steps(previous else nothing, next) }
+  }
+
+  // A group that has a note has a row, and no group has two.
+  claim if are_consecutive(previous, next) {
+    every group: Group {
+      notes.net_change(next.notes, group) == 0 or result.groups.any(row => row.group == group)
+    }
+  }
+
+  claim result.groups.all_distinct(row => row.group)
+
   earlier = previous else nothing
   replay = Replay.between(earlier, next)
   was = stages(earlier.lines)
   now = stages(next.lines)
   groups = Set.of(was.keys() + now.keys()).keys().sorted()
+  rows = groups.map(group => {
+    break_down(group, was.get(group) else no_line, now.get(group) else no_line, replay)
+  })
+
+  prove groups.all_distinct(group => group)
+  prove every at, row in rows { row.group == groups[at] }
+  prove rows.all_distinct(row => row.group)
+  prove if are_consecutive(previous, next) {
+    every row in rows { row.takes_the_steps(earlier, next) }
+  }
+
+  prove every group: Group {
+    if was.has(group) or now.has(group) { groups.has(group) }
+  }
+
+  prove every group: Group {
+    if was.has(group) or now.has(group) { rows.any(row => row.group == group) }
+  }
+
+  prove every group: Group {
+    if are_consecutive(previous, next) and notes.net_change(next.notes, group) != 0 {
+      rows.any(row => row.group == group and row.steps.any(step => step.amount != 0))
+    }
+  } by {
+    a_note_has_a_cause(group, rows, previous, next)
+  }
+
   Explanation {
     causes: if replay is none {
       [:claims, :share]
     } else {
       [:claims, :samples, :verdicts, :contract]
     },
-    groups: groups
-      .map(
-        group => break_down(group, was.get(group) else no_line, now.get(group) else no_line, replay)
-      )
-      .filter(breakdown => breakdown.steps.any(step => step.amount != 0)),
+    groups: rows.filter(row => row.steps.any(step => step.amount != 0)),
     parts: if replay is none { [] } else { changes.between(earlier.parts, next.parts) },
   }
 }
@@ -70,6 +109,24 @@ pub fn between(previous: Settlement?, next: Settlement) -> Explanation {
 // Explains one group, even if all its amounts are zero.
 pub fn for_group(previous: Settlement?, next: Settlement, group: Group) -> GroupExplanation
     fails Refusal {
+  claim if succeeds and are_consecutive(previous, next) {
+    result.breakdown.group == group
+      and result.breakdown.takes_the_steps(previous else nothing, next)
+  }
+
+  // Money never moves over samples or verdicts without a part to show for it.
+  claim if succeeds and are_consecutive(previous, next) and result.parts.is_empty() {
+    every step in result.breakdown.steps {
+      if step.cause is :samples | :verdicts { step.amount == 0 }
+    }
+  }
+
+  claim if are_consecutive(previous, next) {
+    succeeds
+      == ((previous else nothing).lines.any(line => line.group == group)
+        or next.lines.any(line => line.group == group))
+  }
+
   earlier = previous else nothing
   before = stages(earlier.lines).get(group) else no_line
   after = stages(next.lines).get(group) else no_line
@@ -80,15 +137,47 @@ pub fn for_group(previous: Settlement?, next: Settlement, group: Group) -> Group
   (some(pools), some(earlier_contract), some(contract)) = (replay, earlier.contract, next.contract)
     else return GroupExplanation { breakdown, parts: [] }
 
-  // Samples and Verdicts draw on the same parts. If they have no share of their own, the one that
-  // stands is still made of the earlier parts.
+  // These are none where a step has no share of its own. One that stands is made of earlier parts.
   has_both_lines = before.basis is not none and after.basis is not none
-  replayed = if has_both_lines { pools.samples.basis_for(group) } else { none }
+  samples = if has_both_lines { pools.samples.basis_for(group) } else { none }
+  verdicts = if has_both_lines { pools.verdicts.basis_for(group) } else { none }
   parts = changes.between(earlier.parts, next.parts).filter(part => {
     counts_in(part.before, before.basis, earlier_contract, group)
-      or counts_in(part.after, replayed, earlier_contract, group)
+      or counts_in(part.after, samples, earlier_contract, group)
+      or counts_in(part.after, verdicts, earlier_contract, group)
       or counts_in(part.after, after.basis, contract, group)
   })
+
+  prove if are_consecutive(previous, next) and parts.is_empty() {
+    keeps_its_share(before, samples) and keeps_its_share(before, verdicts)
+  } by {
+    unnamed_changes_keep_the_share(
+      earlier_contract,
+      group,
+      before,
+      samples,
+      parts_before_verdicts(earlier_contract, earlier.parts, next.parts),
+      earlier,
+      next,
+    )
+    unnamed_changes_keep_the_share(
+      earlier_contract,
+      group,
+      before,
+      verdicts,
+      parts_within(earlier_contract, next.parts),
+      earlier,
+      next,
+    )
+  }
+
+  prove if are_consecutive(previous, next) and parts.is_empty() {
+    every step in breakdown.steps {
+      if step.cause is :samples | :verdicts { step.amount == 0 }
+    }
+  } by {
+    same_stage_costs_nothing(breakdown, earlier, next)
+  }
 
   GroupExplanation { breakdown, parts }
 }
@@ -113,12 +202,27 @@ const nothing = Settlement {
 const no_line = Stage { cost: 0, supplier: 0, basis: none }
 
 fn stages(lines: [Line]) -> Map<Group, Stage> {
+  claim if lines.all_distinct(line => line.group) {
+    every group: Group { (result.get(group) else no_line).is_line_in(lines, group) }
+  }
+
   Map.of(lines, line => {
     (line.group, Stage { cost: line.cost, supplier: line.portions.supplier, basis: line.basis })
   })
 }
 
 fn break_down(group: Group, before: Stage, after: Stage, replay: Replay?) -> Breakdown {
+  claim result.group == group
+  claim every earlier: Settlement {
+    every next: Settlement {
+      if before.is_line_in(earlier.lines, group)
+          and after.is_line_in(next.lines, group)
+          and is_replay(replay, earlier, next) {
+        result.takes_the_steps(earlier, next)
+      }
+    }
+  }
+
   (some(earlier_basis), some(_)) = (before.basis, after.basis)
     else return Breakdown { group, before, steps: [step(:claims, before, after)] }
 
@@ -158,6 +262,8 @@ type Replay { samples: Pools, verdicts: Pools }
 
 // Returns none if either settlement is from an earlier build.
 fn Replay.between(earlier: Settlement, next: Settlement) -> Replay? {
+  claim if earlier.parts.all_distinct(part => part.id) { is_replay(result, earlier, next) }
+
   contract = try earlier.contract
   if next.contract is none { return none }
 

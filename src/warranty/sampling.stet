@@ -36,7 +36,7 @@ pub fn State.finding(self) -> Finding? {
   if @outcome is :found(finding) { finding } else { none }
 }
 
-fn Part.as_valid(self) -> ValidSample? {
+internal fn Part.as_valid(self) -> ValidSample? {
   state = try @state
   ValidSample { group: state.group, is_supplier_fault: (try state.finding()) is :supplier }
 }

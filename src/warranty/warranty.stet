@@ -302,12 +302,15 @@ pub spec fn Settlement.is_grounded(self) -> Bool {
     }
 }
 
+// Whether the settlement passes the checks that don't depend on the ones before it.
+pub spec fn Settlement.is_sound(self) -> Bool {
+  costs.are_sound(@lines) and @parts.all_distinct(part => part.id) and @is_grounded()
+}
+
 // Whether the settlement can come next, as far as that can be told without its facts.
 pub spec fn Ledger.accepts(self, settlement: Settlement) -> Bool {
   settlement.number == @last_number + 1
-    and costs.are_sound(settlement.lines)
-    and settlement.parts.all_distinct(part => part.id)
-    and settlement.is_grounded()
+    and settlement.is_sound()
     and notes.are_in_order(settlement.notes)
     and @is_squared_by(settlement)
 }
@@ -324,6 +327,6 @@ pub spec fn Ledger.has_billed(self, lines: [Line]) -> Bool {
   every group: Group { @billed(group) == supplier_owes(lines, group) }
 }
 
-spec fn supplier_owes(lines: [Line], group: Group) -> Money {
+pub spec fn supplier_owes(lines: [Line], group: Group) -> Money {
   lines.filter(line => line.group == group).sum(line => line.portions.supplier)
 }

@@ -33,7 +33,7 @@ proof fn order_is_ignored(a: [Part], b: [Part]) {
   }
 }
 
-internal proof fn counts_go_by_parts(parts: [Part], test: fn(ValidSample) -> Bool) {
+proof fn counts_go_by_parts(parts: [Part], test: fn(ValidSample) -> Bool) {
   claim kept_samples(parts).count(test)
     == parts.count(part => part.as_valid() is some(sample) and test(sample))
 
@@ -51,4 +51,22 @@ proof fn the_highest_revision_decides(verdicts: [Verdict], latest: Verdict) {
   prove every verdict in verdicts {
     if verdict.part == latest.part and verdict.revision == latest.revision { verdict == latest }
   }
+}
+
+// If `b` still has each valid part of `a` that passes a test, then no fewer of its samples pass it.
+internal proof fn no_fewer_pass(a: [Part], b: [Part], test: fn(ValidSample) -> Bool) {
+  require a.all_distinct(part => part.id)
+  require every part in a {
+    if part.as_valid() is some(sample) and test(sample) {
+      b.any(other => other.id == part.id and other.as_valid() == sample)
+    }
+  }
+
+  claim kept_samples(a).count(test) <= kept_samples(b).count(test)
+
+  counts_go_by_parts(a, test)
+  counts_go_by_parts(b, test)
+  in_a = a.filter(part => part.as_valid() is some(sample) and test(sample))
+  in_b = b.filter(part => part.as_valid() is some(sample) and test(sample))
+  pigeonhole(in_a, part => part.id, in_b.map(part => part.id))
 }
