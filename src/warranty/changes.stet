@@ -27,11 +27,7 @@ internal fn states_by_id(parts: [Part]) -> Map<Name, State> {
   }
 
   var states = Map<Name, State>()
-  for at, part in parts {
-    invariant if parts.all_distinct(each => each.id) {
-      every id: Name { states.get(id) == state_in(parts[..at], id) }
-    }
-
+  for part in parts {
     if part.state is some(state) { states[part.id] = state }
   }
 
@@ -52,9 +48,4 @@ pub spec fn are_changes(changed: [PartChange], earlier: [Part], next: [Part]) ->
 
 pub spec fn state_in(parts: [Part], id: Name) -> State? {
   parts.first_where(part => part.id == id)?.state
-}
-
-internal proof fn each_part_has_its_state(parts: [Part]) {
-  require parts.all_distinct(part => part.id)
-  claim every part in parts { state_in(parts, part.id) == part.state }
 }

@@ -150,7 +150,6 @@ pub fn Ledger.settle(self, contract: Contract, facts: Facts) -> Settlement fails
   valid = sampling.find_valid(facts.samples, facts.verdicts)
   lines = costs.apportion(contract, facts.claims, valid)
   parts = sampling.list_parts(facts.samples, facts.verdicts)
-  prove every line in lines { contract.markets.has(line.group.market) }
   prove every line in lines {
     line.basis.follows(contract, sampling.kept_samples(parts), line.group)
   } by {

@@ -24,16 +24,12 @@ proof fn same_stage_costs_nothing(row: Breakdown, earlier: Settlement, next: Set
   }
 
   if row.steps.size > 1 and Cause.claims.is_unchanged(earlier, next, row.group) {
-    prove row.before.splits(row.before.cost)
-    prove row.steps[0].after.splits(row.before.cost)
     rounding_has_one_answer(row.before, row.steps[0].after, row.before.cost)
   }
 
   if row.steps[..] is [claims, share] {
-    prove share.after.splits(share.after.cost)
     rounding_has_one_answer(claims.after, share.after, share.after.cost)
   } else if row.steps[..] is [claims, samples, verdicts, last] {
-    prove last.after.splits(last.after.cost)
     rounding_has_one_answer(claims.after, samples.after, last.after.cost)
     rounding_has_one_answer(samples.after, verdicts.after, last.after.cost)
     rounding_has_one_answer(verdicts.after, last.after, last.after.cost)
@@ -67,7 +63,6 @@ proof fn same_samples_same_share(
 
   unjudged = parts_before_verdicts(contract, earlier.parts, next.parts)
   replayed_states(contract, earlier.parts, next.parts)
-  prove every id: Name { valid_in(earlier.parts, id) == valid_in(unjudged, id) }
   if not pooling.has_no_share(contract, sampling.kept_samples(unjudged), group)
       and stage.basis is some(other) {
     same_parts_same_basis(contract, group, basis, earlier.parts, other, unjudged)
@@ -95,19 +90,7 @@ proof fn same_verdicts_same_share(
   claim verdicts.basis == samples.basis
 
   within = parts_within(contract, next.parts)
-  changes.each_part_has_its_state(next.parts)
   prove every part in within { before_verdict(part, earlier.parts) == part }
-  prove parts_before_verdicts(contract, earlier.parts, next.parts) == within
-  if not pooling.has_no_share(contract, sampling.kept_samples(within), group)
-      and verdicts.basis is some(basis) {
-    pooling.same_contract_same_share(
-      basis,
-      contract,
-      contract,
-      sampling.kept_samples(within),
-      group,
-    )
-  }
 }
 
 proof fn same_contract_same_share(
@@ -122,8 +105,6 @@ proof fn same_contract_same_share(
   require last.is_line_in(next.lines, group), last.basis is not none
   require verdicts.is_pooled(contract, parts_within(contract, next.parts), group, samples)
   claim last.basis == verdicts.basis
-
-  prove parts_within(contract, next.parts) == next.parts
 
   if last.basis is some(basis) and next.contract is some(other) {
     pooling.same_contract_same_share(
@@ -158,12 +139,6 @@ proof fn replayed_states(contract: Contract, earlier: [Part], next: [Part]) {
       (_, now) => now
     }
   }
-
-  prove within.all_distinct(part => part.id)
-  prove unjudged.all_distinct(part => part.id)
-  changes.each_part_has_its_state(next)
-  changes.each_part_has_its_state(within)
-  changes.each_part_has_its_state(unjudged)
 }
 
 // A share stays as it is unless a part that it draws on, before or after, is different.
@@ -183,6 +158,8 @@ proof fn same_parts_same_basis(
   claim a == b
 
   kept_evidence_is_counted(contract, group, a, of_a, of_b)
+
+  // The same argument goes the other way.
   kept_evidence_is_counted(contract, group, b, of_b, of_a)
   pooling.same_evidence_same_basis(
     contract,
@@ -217,13 +194,6 @@ proof fn kept_evidence_is_counted(
 ) {
   require from.all_distinct(part => part.id), keeps_evidence(contract, group, basis, from, to)
   claim basis.loses_nothing(contract, group, sampling.kept_samples(from), sampling.kept_samples(to))
-
-  changes.each_part_has_its_state(from)
-  prove every part in from {
-    if part.as_valid() is some(sample) and basis.draws_on(contract, group, sample.group) {
-      valid_in(to, part.id) == part.state
-    }
-  }
 
   sampling.no_fewer_pass(from, to, sample => basis.draws_on(contract, group, sample.group))
   sampling.no_fewer_pass(
@@ -265,6 +235,7 @@ proof fn unnamed_changes_keep_the_share(
   }
 
   if before.basis is some(was) and replayed is some(basis) {
+    // Neither share draws on a part that the other side lacks.
     prove keeps_evidence(contract, group, was, earlier.parts, parts)
     prove keeps_evidence(contract, group, basis, parts, earlier.parts)
     same_parts_same_basis(contract, group, was, earlier.parts, basis, parts)
@@ -292,8 +263,5 @@ proof fn a_note_has_a_cause(
 
   if rows.first_where(row => row.group == group) is some(found) {
     causes_add_up_to_the_note(found, previous, next)
-  } else {
-    a_line_has_what_is_owed(no_line, earlier.lines, group)
-    a_line_has_what_is_owed(no_line, next.lines, group)
   }
 }

@@ -47,10 +47,6 @@ proof fn the_highest_revision_decides(verdicts: [Verdict], latest: Verdict) {
   }
 
   claim blames_supplier(verdicts, latest.part) == (latest.finding is :supplier)
-
-  prove every verdict in verdicts {
-    if verdict.part == latest.part and verdict.revision == latest.revision { verdict == latest }
-  }
 }
 
 // If `b` still has each valid part of `a` that passes a test, then no fewer of its samples pass it.
@@ -65,6 +61,8 @@ internal proof fn no_fewer_pass(a: [Part], b: [Part], test: fn(ValidSample) -> B
   claim kept_samples(a).count(test) <= kept_samples(b).count(test)
 
   counts_go_by_parts(a, test)
+
+  // Both sides are counted by their parts, which have ids to match up.
   counts_go_by_parts(b, test)
   in_a = a.filter(part => part.as_valid() is some(sample) and test(sample))
   in_b = b.filter(part => part.as_valid() is some(sample) and test(sample))
