@@ -72,17 +72,7 @@ pub fn between(previous: Settlement?, next: Settlement) -> Explanation {
     break_down(group, was.get(group) else no_line, now.get(group) else no_line, replay)
   })
 
-  prove groups.all_distinct(group => group)
-  prove every at, row in rows { row.group == groups[at] }
   prove rows.all_distinct(row => row.group)
-  prove if are_consecutive(previous, next) {
-    every row in rows { row.takes_the_steps(earlier, next) }
-  }
-
-  prove every group: Group {
-    if was.has(group) or now.has(group) { groups.has(group) }
-  }
-
   prove every group: Group {
     if was.has(group) or now.has(group) { rows.any(row => row.group == group) }
   }

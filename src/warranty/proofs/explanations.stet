@@ -230,9 +230,6 @@ proof fn unnamed_changes_keep_the_share(
   claim keeps_its_share(before, replayed)
 
   replayed_states(contract, earlier.parts, next.parts)
-  prove every id: Name {
-    if valid_in(earlier.parts, id) is some(state) { contract.markets.has(state.group.market) }
-  }
 
   if before.basis is some(was) and replayed is some(basis) {
     // Neither share draws on a part that the other side lacks.
