@@ -1026,3 +1026,32 @@ test "a group's month is its last word, and a malformed one is a wrong command l
     }
   })
 }
+
+// Returns the whole explanation and each group's, without the word that marks a preview.
+fn all_explanations(number: Str) -> List<Text> {
+  options = [""] + Place.all.map(place => "--group \"{place.market} {place.month}\"")
+  options.map(option => {
+    run_command("explain case {number} {option}").stdout.replace("Preview of s", "S")
+  })
+}
+
+test "whatever the files change to, a settlement keeps the explanation that its preview had" (
+  exports: [Export; 2],
+) with scenarios {
+  with_example(() => {
+    change_file("case/contract.json", `"min_samples": 3`, `"min_samples": 2`)
+    var clerk = Clerk {}, previewed = List<List<Text>>()
+    for export in exports {
+      export.write()
+      shown = all_explanations("")
+      expect shown[0].starts_with("Settlement {clerk.sent + 1} explained\n")
+
+      dropped = run_command("preview case").stdout.count("\nDropped ")
+      expect clerk.settle("--dropped {dropped}") == 0
+      if clerk.sent > previewed.size { previewed.push(shown) }
+      change_file("case/contract.json", `"FR": "Europe`, `"FR": "Europe, west`)
+    }
+
+    expect List.filled_by(clerk.sent, at => all_explanations("{at + 1}")) == previewed
+  })
+}
