@@ -49,6 +49,51 @@ A case's folder has four files, as [example/](example) does. **They hold everyth
 
 A pooling step has an `area` (`market`, `region` or `all_markets`) and a calendar `period` (`month`, `quarter`, `half_year`, `year` or `all_months`).
 
+### Explaining the notes
+`explain CASE N` compares settlement N with the one before it, or the first with nothing, and reads only settlements/. `explain CASE` explains what `preview` would show. Neither saves anything. For the settlement above, `tmp/main explain tmp/case 2` prints:
+
+```text
+Settlement 2 explained
+
+Group       Claims  Samples  Verdicts  Contract     Note
+DE 2026-01    0.00  -150.00   -150.00      0.00  -300.00
+DE 2026-02    0.00     0.00   -100.00      0.00  -100.00
+FR 2026-01    0.00    17.89    -35.78      0.00   -17.89
+Total         0.00  -132.11   -285.78      0.00  -417.89
+
+Part P3: DE 2026-01 carmaker -> DE 2026-01 thrown_out
+Part P4: DE 2026-02 supplier -> DE 2026-02 carmaker
+```
+
+Each group is taken from its earlier line to its new one in four steps, which pool and round as a settlement does. A step's amount is the change in the supplier's portion, and is negative for a credit.
+1. Claims: the new cost, at the earlier share.
+2. Samples: the new parts, under the earlier contract. A part that's valid in both settlements keeps its earlier finding.
+3. Verdicts: the new findings too.
+4. Contract: the new contract too.
+
+**The order of the steps affects the split,** though never the note. Above, P4's new verdict moves 150.00 in DE 2026-01 only because losing P3 has already pooled that group. Had Verdicts come first, all 300.00 would be under Samples.
+
+In steps 2 and 3, parts from markets that the earlier contract lacks don't count, and if it gives no share, the previous step's stands. A group with a line in only one of the two settlements has its whole amount under Claims. A group has a row if any of its amounts isn't zero.
+
+Each part whose state changed is listed. A state is `absent`, or the part's group followed by `thrown_out`, else its standing finding, else `pending`.
+
+With `--group`, the table has one group's steps, and only the changed parts that count in one of its shares are listed. `tmp/main explain tmp/case 2 --group "DE 2026-02"` prints:
+
+```text
+Settlement 2 explained for DE 2026-02
+
+Step        Cost  Supplier  Share
+Before    400.00    100.00  1/4 of its own samples
+Claims    400.00    100.00  1/4 of its own samples
+Samples   400.00    100.00  1/4 of its own samples
+Verdicts  400.00      0.00  0/4 of its own samples
+Contract  400.00      0.00  0/4 of its own samples
+
+Part P4: DE 2026-02 supplier -> DE 2026-02 carmaker
+```
+
+Settlements from before `explain` existed don't keep their contract or their parts' states. If either of the two is such a one, steps 2 to 4 are a single step, Share, and no parts are listed.
+
 ### Agreeing with your books
 `settle` always needs `--after N --billed AMOUNT`. N is the last settlement that you sent out, or 0. AMOUNT is all your debit notes less all your credit notes so far, written as a cost is. **Take both from what you sent out, and never from the folder** or from a refusal's message, or the folder is only compared with itself.
 
@@ -66,7 +111,7 @@ Today's files are compared with the ones that the newest settlement was made fro
 ### Failures and speed
 The exit code is 1 if input is refused or a file can't be read or saved, 2 for a wrong command line, and 3 if the report couldn't be printed. It's safe to run `settle` again after a failure, with the same options. If the first run did issue its settlement, the second is refused, and `show` prints the one that you have yet to send out.
 
-A million claims take about a second and 400 MB, and each earlier settlement of that size adds about a tenth of a second.
+A million claims take about a second and 400 MB to settle, preview or explain, and each earlier settlement of that size adds about a fifth of a second.
 
 ## The library
 
@@ -113,6 +158,22 @@ fn check(ledger: Ledger, sent: Books, newest: Settlement?, next: Settlement, con
 }
 ```
 
+To explain a settlement, pass it with the one just before it, or with none if it's the first. These calls trust that a ledger has accepted both, in that order. `for_group` fails with a `Refusal` if neither has a line for the group.
+
+```stet
+import acme/warranty { Settlement }
+import acme/warranty/explanations
+import acme/warranty/groups { Group }
+
+fn explain(previous: Settlement?, next: Settlement, group: Group) {
+  for row in explanations.between(previous, next).groups {
+    for step in row.steps { Console.print("{row.group}: {step.cause} {step.amount}") }
+  }
+
+  for part in explanations.for_group(previous, next, group).parts { Console.print(part.id) }
+}
+```
+
 ## What's proved, and what's only tested
 
 Proved, for every settlement that `Ledger.settle` returns:
@@ -121,6 +182,7 @@ Proved, for every settlement that `Ledger.settle` returns:
 - Only samples that have a verdict and weren't thrown out are counted, each by its latest verdict.
 - The two portions add up to the claim costs exactly, in each group and in total. The supplier's is its share of the group's cost, to the nearest cent.
 - A group gets at most one note, so never both a debit and a credit. With the notes that were recorded before, that comes to just what the supplier owes for it now. That every settlement which was issued has been recorded isn't proved.
+- It keeps the contract, and each part with the state that the facts give it.
 - `Ledger.record` accepts it, if that ledger has recorded nothing since.
 
 Proved about refusals:
@@ -132,26 +194,41 @@ Proved about the library's two checks:
 - `Ledger.check_books` passes just when the number is the last that was recorded, and the amount is all the recorded debit notes less the credit notes.
 - Given two settlements that `Ledger.settle` made, `drops.between` finds just the claims and parts that were dropped between their facts. `confirm` passes just when it's given their exact count.
 
+Proved about explanations, of two settlements that a ledger accepts one after the other:
+- Each group that's explained takes the steps above, each at the share that its contract and its parts give.
+- A group's causes add up exactly to its note, or to zero if it has none. Every group that has a note has a row, and none has two.
+- Claims is 0.00 if the group has a line with the same cost in both, and Share if its share has the same counts and pool, or the same fallback. Samples is 0.00 if the same parts are valid in the same groups, Verdicts if no part that's valid in both has a new finding, and Contract if the contract is the same.
+- Where Samples or Verdicts isn't zero, that group's own explanation names a part. Which parts it names is only tested.
+- One group's explanation is refused just when neither settlement has a line for it.
+
 Proved about the command:
 - `settle` saves just what `Ledger.settle` returned, and only if it can be recorded after the settlements that were read. The JSON that it writes reads back as the same settlement.
 - If `settle` succeeds without issuing anything, the settlement that it worked out had no notes.
 - A settlement that's issued has the number after yours, and your amount plus its debit notes less its credit notes is exactly what the supplier owes now.
 - It drops exactly as many of the newest settlement's claims and parts as you confirmed. If you confirm any, and the run succeeds, a settlement is issued.
 - A `settle` whose number, amount and count are right fails only over its files or its facts, and never over these checks.
+- `explain` only explains two settlements that pass the checks below, where the later one's notes lead from the earlier one's portions to its own.
 
-The compiler also checks that the command has no way to replace or remove a file, and that `preview` writes none.
+The compiler also checks that the command has no way to replace or remove a file, and that `preview` and `explain` write none.
 
 Checked on every run, for each earlier settlement that's read:
 - It has the next number.
 - No claim, part or group is listed twice, and every line has claims.
 - Each line's portions follow from its cost and its share, and the costs' total isn't too large.
+- Each line's share, with its counts and its pool, is the one that its contract and its parts' states give, and that contract has all their markets. This is left out for a settlement that keeps neither, as earlier builds saved them.
 - Its notes are in order, with no group twice, and follow from its portions and from the settlements before it.
 
-A settlement doesn't keep the facts or the contract that it was made from, so **an edit that passes these checks and keeps its supplier's total isn't noticed.** It could still shift an amount from one group to another, or hide a drop by removing an id.
+**An edit that passes these checks and keeps the supplier's total still isn't noticed.** `show` and `explain` don't check your books, so they miss one that changes the total too. These edits get through:
+- Changing lines' costs, with portions and notes to match, since single claims' costs aren't kept. That can shift an amount from one group to another.
+- Changing shares in the same way, together with the contract or the parts that give them.
+- Changing a part's state or a term of the contract so that no line's share changes, as from `carmaker` to `no_fault_found`. That moves no money, but can change the explanations of this settlement and the next.
+- Removing or renaming a claim's id, lowering a part's revision, or removing a part that counts in no share. That can hide a drop.
+- Changing the shares of a settlement from an earlier build, or of one that's made to look like it by removing its contract and all its parts' states.
 
 Only tested:
 - Reading the command line, the contract and the CSV files, handing them to the library, and finding and reading the files in settlements/, including one from an earlier build.
 - That `preview` makes the same check of your books, and lists the drops in order. That wrong books are refused even if nothing has changed.
-- The printed report, the wording of refusals, and the exit codes.
+- The printed reports, the wording of refusals, and the exit codes.
 - That lines are in order of market and month, and that the order of the rows makes no difference to a settlement. Generated histories of claims and appeals are also compared with a separate, slow model.
+- That an issued settlement's explanation never changes, and is the one that its preview had. Which parts an explanation lists, the order of its rows, and that a group whose amounts cancel has one. Generated histories are compared with the slow model here too.
 - That a kill, a power loss or two runs at once never issue half a settlement, or the same one twice.
