@@ -19,12 +19,17 @@ None.
 13. A cause in which nothing changed gets 0.00. Where Samples or Verdicts isn't zero, that group's explanation names a part.
 14. An issued settlement's explanation never changes, and is the one that its preview had.
 15. A settlement keeps its contract and its parts' states, and is refused wherever it's read if a line's share, with its counts and its pool, isn't the one that those give. One from an earlier build, which kept neither, still opens.
+16. In the list of portions, every claim has exactly one row, with its own cost, which its two portions add up to.
+17. Each portion of a claim is less than a cent from that side's exact share of it.
+18. A group's rows add up exactly to its line in the settlement, on each side, so that what's booked is what's billed.
+19. The same facts give the same list of portions, whatever order their rows are in.
 
 ## Other rules
 - A small group takes its share from all the valid samples in a wider pool, its own and those of large groups included. A group that has enough samples keeps its own share.
 - If the contract's last pool is still too small, the group takes the contract's fallback percentage. If the contract has none, the whole settlement is refused.
 - The carmaker pays for "no fault found". The part is a valid sample that wasn't found to be the supplier's fault.
-- Money is rounded once for each group, to the nearest cent, and the supplier pays an exact half cent. Portions aren't worked out for single claims.
+- Money is rounded once for each group, to the nearest cent, and the supplier pays an exact half cent.
+- To reach its group's amount, the supplier's portion of each claim is rounded down, and the cents that are left go to the claims that lost the most, one each. Of two that lost the same, the one whose id comes first gets the cent.
 - A sample that awaits its verdict isn't valid yet. One that's thrown out stays out, whatever verdicts follow, until its status is changed back.
 - A settlement is refused if a claim or a part is listed twice, a part has two verdicts with one revision, a verdict has no sample, or a market isn't in the contract.
 - Ids, markets and regions are compared exactly, so `de` isn't `DE`. Spaces and tabs around a CSV cell are dropped, but no-break spaces aren't. Extra columns are ignored, though no two columns may have the same name.
@@ -33,9 +38,9 @@ None.
 - A group that has samples and no claims gets no line, but its samples count in pools.
 - Today's contract applies to all claims, so changing it resettles the old ones too.
 - A change to a group's claims or share that moves no money is still issued, as a settlement with no notes.
-- An earlier settlement that fails its checks stops `preview`, `settle`, `explain` of the next one, and `show` or `explain` of that one or a later one, until its file is restored.
+- An earlier settlement that fails its checks stops `preview`, `portions`, `settle`, `explain` of the next one, and `show` or `explain` of that one or a later one, until its file is restored.
 - A kept settlement is also refused if its contract lacks the market of one of its lines or parts, or if it has only some of its contract and its parts' states.
-- A case with no settlements/ is a new one. If settlements/ is there but can't be listed, or is a link that leads nowhere, `preview`, `settle` and `explain` are refused.
+- A case with no settlements/ is a new one. If settlements/ is there but can't be listed, or is a link that leads nowhere, `preview`, `portions`, `settle` and `explain` are refused.
 - `--after` and `--billed` are checked after the earlier settlements are read, and before the contract and the CSV files are.
 - A new part, revision or contract that changes no line isn't issued by itself, so it shows in the explanation of the next settlement that is. After a settlement from an earlier build, what that build didn't keep goes uncompared until something else is issued.
 - `preview` takes no `--dropped`. It shows a control character in a dropped id as U+FFFD, so that each takes one line. `explain` does the same for a part's id and its market.
@@ -43,3 +48,4 @@ None.
 - A part's first verdict makes it valid, so that counts under Samples. Verdicts only has the new findings of parts that are valid in both settlements.
 - `explain` takes no `--after`, `--billed` or `--dropped`, and doesn't list drops. As with `show`, a number below 1 is a wrong command line.
 - The market in `--group` is all that comes before the last space, and is compared exactly.
+- `portions` orders markets and ids by their UTF-8 bytes, so `C10` comes before `C2`, and `Z` before `a`. A carriage return counts as a line break, and is quoted even by itself.
