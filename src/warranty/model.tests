@@ -102,6 +102,30 @@ fn Model.supplier_cents(self, contract: Contract, place: Place) -> Int? {
   (try @share(contract, place)).of(cents)
 }
 
+data Row { id: Text, group: Group, cents: Int, supplier: Int }
+
+// Until the group's amount is reached, a cent goes to the first claim that's furthest below its
+// share.
+fn Model.rows(self, contract: Contract, place: Place) -> List<Row> {
+  cents = @cents(place) else return []
+  share = @share(contract, place) else panic("every place has a share")
+  var rows = List<Row>()
+  for n, repair in @repairs {
+    if repair.place != place { continue }
+    supplier = repair.cents * share.faults / share.out_of
+    rows.push(Row { id: "C{n}", group: place.group(), cents: repair.cents, supplier })
+  }
+
+  rows.sort_by(row => row.id[..])
+  while rows.sum(row => row.supplier) < share.of(cents) {
+    at = rows.find_min_by(row => row.supplier * share.out_of - row.cents * share.faults)
+      else panic("it has claims")
+    rows[at].supplier += 1
+  }
+
+  rows
+}
+
 fn Model.facts(self) -> Facts {
   var facts = Facts { claims: [], samples: [], verdicts: [] }
   for n, repair in @repairs {
@@ -132,6 +156,7 @@ fn settle_and_compare(edit ledger: Ledger, contract: Contract, model: Model) {
   if Place.all.first_where(place => model.supplier_cents(contract, place) is none) is some(stuck) {
     _ = ledger.settle(contract, facts) catch refusal {
       expect refusal == Refusal.no_share(stuck.group())
+      expect ledger.portions(contract, facts) fails :no_share(_)
       return
     }
 
@@ -148,6 +173,16 @@ fn settle_and_compare(edit ledger: Ledger, contract: Contract, model: Model) {
   expect ledger.settle(contract, backwards) == settlement
   expect settlement.lines.flat_map(line => line.claims).sorted()
     == facts.claims.map(each => each.id).sorted()
+
+  listed = ledger.portions(contract, facts)
+  expect ledger.portions(contract, backwards) == listed
+  expect listed.all(row => row.portions.supplier + row.portions.carmaker == row.cost)
+  expect listed.map(row => Row {
+    id: row.id,
+    group: row.group,
+    cents: row.cost.units,
+    supplier: row.portions.supplier.units,
+  }) == Place.all.flat_map(place => model.rows(contract, place))
 
   changes = Place.all.map(place => {
     owed = model.supplier_cents(contract, place) else panic("every place has a share")
@@ -219,6 +254,17 @@ test "a long history agrees with the model" {
   var rng = random.new(u64(each(0..60)))
   contract = random_contract(edit rng)
   check_history(contract, List.filled_by(110, _ => random_event(edit rng)))
+}
+
+// Small costs in few groups give many ties, and many cents to hand out.
+test "the portions of crowded groups agree with the model" {
+  var rng = random.new(u64(each(0..100))), ledger = Ledger.new(), model = Model {}
+  for _ in 0..rng.below(40) { model.apply(random_event(edit rng)) }
+  for _ in 0..80 {
+    model.apply(:repair(pick(edit rng, Place.all[..2]), u32(rng.below(30))))
+  }
+
+  settle_and_compare(edit ledger, random_contract(edit rng), model)
 }
 
 // All that one settlement was made from.

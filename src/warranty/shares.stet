@@ -28,6 +28,19 @@ pub fn Share.split(self, cost: Cost) -> Portions {
   Portions { supplier, carmaker: cost - supplier }
 }
 
+internal fn Share.round_down(self, cost: Cost) -> Cost {
+  cost.mul_div(@numerator, @denominator, :down) else never
+}
+
+internal fn Share.round_up(self, cost: Cost) -> Cost {
+  cost.mul_div(@numerator, @denominator, :up) else never
+}
+
+// What rounding down loses, in units of a cent divided by the denominator.
+internal fn Share.remainder(self, cost: Cost) -> Int {
+  Int((i128(cost.units) * @numerator) % @denominator)
+}
+
 // Whether `portion` is this share of `cost`, to the nearest cent.
 pub spec fn Share.rounds_to(self, cost: Money, portion: Money) -> Bool {
   excess = portion.units * @denominator - cost.units * @numerator

@@ -3,6 +3,7 @@ pub module
 
 import json { Json }
 import ./books { Books }
+import ./claim_portions { ClaimPortions }
 import ./contracts { Contract }
 import ./costs { Claim, Line }
 import ./groups { Group }
@@ -163,6 +164,13 @@ pub fn Ledger.settle(self, contract: Contract, facts: Facts) -> Settlement fails
     parts,
     contract,
   }
+}
+
+// Returns each claim's portions in the settlement that `settle` gives, in order of market, month
+// and id. It takes the facts, since a settlement doesn't keep single claims' costs.
+pub fn Ledger.portions(self, contract: Contract, facts: Facts) -> List<ClaimPortions>
+    fails Refusal {
+  claim_portions.list(@settle(contract, facts).lines, facts.claims)
 }
 
 // Adds a settlement that was issued. They have to be recorded in order, starting with the first.
