@@ -32,6 +32,7 @@ type Command =
   | show(folder: cli.File, number: Number)     // print a settlement that was issued
   // print the causes of a settlement's notes, or of the preview's
   | explain(folder: cli.File, number: Number?, ExplainOptions)
+  | portions(folder: cli.File)  // print each claim's portions as CSV, for today's files
 
 type Number = Int where it >= 1
 type Count = Int where it >= 0
@@ -190,6 +191,14 @@ fn describe_causes(title: Str, previous: Settlement?, next: Settlement, only: Gr
     + report.describe_group(explanations.for_group(previous, next, group))
 }
 
+fn portions(folder: Path) -> Text {
+  claim never uses files except [files.read]
+
+  history = archive.read(folder, archive.last_number(folder))
+  rows = history.ledger.portions(inputs.read_contract(folder), inputs.read_facts(folder))
+  report.portions_csv(rows)
+}
+
 fn describe_issued(settlement: Settlement) -> Text {
   "Settlement {settlement.number}\n\n{report.describe(settlement)}"
 }
@@ -201,6 +210,7 @@ fn main() -> u8 {
     :settle(folder, options) => settle(folder.path(), options)
     :show(folder, number) => show(folder.path(), number)
     :explain(folder, number, options) => explain(folder.path(), number, options.group?.group)
+    :portions(folder) => portions(folder.path())
   } catch e {
     return io.report(1, "warranty: {e}")
   }

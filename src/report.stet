@@ -1,8 +1,9 @@
-// Lays out a settlement and its explanation for people to read.
+// Lays out a settlement and its explanation for people to read, and its portions as CSV.
 
 import printf
 import unicode
 import ./warranty/changes { PartChange }
+import ./warranty/claim_portions { ClaimPortions }
 import ./warranty/costs { Line }
 import ./warranty/drops { Drops }
 import ./warranty/explanations { Cause, Explanation, GroupExplanation, Stage }
@@ -135,4 +136,22 @@ fn describe_notes(issued: [Note]) -> Text {
   net = issued.sum(note => note.change())
   outcome = if net < 0 { "gets back" } else { "pays" }
   "{unicode.format_table(rows, [:left, :left, :right])}\nThe supplier {outcome} {net.abs()}.\n"
+}
+
+pub fn portions_csv(listed: [ClaimPortions]) -> Text {
+  var text = "id,market,month,cost,supplier,carmaker\n"
+  for each in listed {
+    text.add("{csv_cell(each.id)},{csv_cell(each.group.market)},{each.group.month},")
+    text.add("{each.cost},{each.portions.supplier},{each.portions.carmaker}\n")
+  }
+
+  text
+}
+
+const needs_quotes = ascii_set(",\"\r\n")
+
+// csv.Writer would also quote a name that starts with a byte-order mark.
+fn csv_cell(name: Str) -> Text {
+  if name.find_in(needs_quotes) is none { return name }
+  "\"{name.replace(`"`, `""`)}\""
 }

@@ -1,7 +1,7 @@
 #!/bin/sh
 set -e
-# Settles a million claims in 6,000 groups with the built program, and then overturns every verdict
-# and explains that.
+# Settles a million claims in 6,000 groups with the built program and lists their portions. Then
+# it overturns every verdict, and explains that.
 claims=${CLAIMS:-1000000}
 
 mkdir case
@@ -43,6 +43,15 @@ read -r _ count cost supplier carmaker < totals
 test "$count" -eq "$claims"
 test "$cost" -eq $((claims * 10001))
 test $((supplier + carmaker)) -eq "$cost"
+
+# Every claim has one row, and each group's rows add up to its line.
+"$PROGRAM" portions case > portions
+tail -n +2 case/claims.csv | LC_ALL=C sort -t, -k2,2 -k3,3 -k1,1 > sorted
+tail -n +2 portions | cut -d, -f1-4 | cmp - sorted
+tail -n +2 portions | tr -d . | awk -F, '
+  { supplier[$2 " " $3] += $5; carmaker[$2 " " $3] += $6 }
+  END { for (group in supplier) print group, supplier[group], carmaker[group] }' | sort > booked
+tr -d . < first | awk '/^M/ && NF > 4 { print $1, $2, $5 + 0, $6 + 0 }' | sort | cmp - booked
 
 # With no fault left, the supplier gets back just what it paid, and only once.
 cat appeals >> case/verdicts.csv
