@@ -29,10 +29,14 @@ pub fn Share.split(self, cost: Cost) -> Portions {
 }
 
 internal fn Share.round_down(self, cost: Cost) -> Cost {
+  claim 0 <= cost.units * @numerator - result.units * @denominator < @denominator
+
   cost.mul_div(@numerator, @denominator, :down) else never
 }
 
 internal fn Share.round_up(self, cost: Cost) -> Cost {
+  claim 0 <= result.units * @denominator - cost.units * @numerator < @denominator
+
   cost.mul_div(@numerator, @denominator, :up) else never
 }
 
@@ -45,4 +49,11 @@ internal fn Share.remainder(self, cost: Cost) -> Int {
 pub spec fn Share.rounds_to(self, cost: Money, portion: Money) -> Bool {
   excess = portion.units * @denominator - cost.units * @numerator
   -@denominator < 2 * excess <= @denominator
+}
+
+// Whether each portion is less than a cent from that side's exact share of `cost`.
+pub spec fn Share.is_near(self, cost: Money, portions: Portions) -> Bool {
+  supplier = portions.supplier.units * @denominator - cost.units * @numerator
+  carmaker = portions.carmaker.units * @denominator - cost.units * (@denominator - @numerator)
+  -@denominator < supplier < @denominator and -@denominator < carmaker < @denominator
 }

@@ -170,6 +170,30 @@ pub fn Ledger.settle(self, contract: Contract, facts: Facts) -> Settlement fails
 // and id. It takes the facts, since a settlement doesn't keep single claims' costs.
 pub fn Ledger.portions(self, contract: Contract, facts: Facts) -> List<ClaimPortions>
     fails Refusal {
+  // It's refused for the same reasons as a settlement.
+  claim if fails refusal { facts.justify(refusal, contract) }
+  claim if succeeds {
+    every refusal: Refusal { not facts.justify(refusal, contract) }
+  }
+
+  // Every claim has exactly one row, with its own group and cost.
+  claim if succeeds { claim_portions.are_rows_of(result, facts.claims) }
+
+  // No cent of a claim is lost or made up.
+  claim if succeeds {
+    every row in result { row.portions.supplier + row.portions.carmaker == row.cost }
+  }
+
+  // What's booked is what's billed, and each row is at its group's share.
+  claim if succeeds {
+    every line in @settle(contract, facts).lines {
+      claim_portions.make_up(result.filter(row => row.group == line.group), line)
+    }
+  }
+
+  claim never panics except [Ledger.next_number]
+  claim terminates
+
   claim_portions.list(@settle(contract, facts).lines, facts.claims)
 }
 
