@@ -94,6 +94,24 @@ Part P4: DE 2026-02 supplier -> DE 2026-02 carmaker
 
 Settlements from before `explain` existed don't keep their contract or their parts' states. If either of the two is such a one, steps 2 to 4 are a single step, Share, and no parts are listed.
 
+### Booking each claim
+`portions CASE` prints CSV with each side's portion of every claim, for the settlement that `preview` would show. It saves nothing, and is refused whenever `preview CASE` is.
+
+**Take the list right after `settle`, before you change the files.** It's always for today's files, even if they differ from the last settlement's, and an earlier list can't be printed again from settlements/. For the settlement above, `tmp/main portions tmp/case` prints:
+
+```text
+id,market,month,cost,supplier,carmaker
+C1,DE,2026-01,500.00,166.67,333.33
+C2,DE,2026-01,400.00,133.33,266.67
+C3,DE,2026-02,400.00,0.00,400.00
+C4,FR,2026-01,250.50,107.36,143.14
+C5,US,2026-03,1000.00,400.00,600.00
+```
+
+The rows are in order of market, month, and id as text. Ids and markets are unchanged, and only quoted if they have a comma, a quote or a line break. So import them as text, or a spreadsheet may turn `007` into 7, or run `=1+1` as a formula.
+
+**A group's rows add up exactly to its line in the settlement,** so a row can be a cent away from what you'd get by rounding that claim alone. The supplier's portions are rounded down, and the cents that are left go to the claims that lost the most, or to the first ids in a tie. At a share of a half, four claims of 100.01 give the supplier 50.01, 50.01, 50.00 and 50.00, which is the 200.02 that it's billed. Adding or changing a claim can therefore move a cent in another row of its group.
+
 ### Agreeing with your books
 `settle` always needs `--after N --billed AMOUNT`. N is the last settlement that you sent out, or 0. AMOUNT is all your debit notes less all your credit notes so far, written as a cost is. **Take both from what you sent out, and never from the folder** or from a refusal's message, or the folder is only compared with itself.
 
@@ -111,7 +129,7 @@ Today's files are compared with the ones that the newest settlement was made fro
 ### Failures and speed
 The exit code is 1 if input is refused or a file can't be read or saved, 2 for a wrong command line, and 3 if the report couldn't be printed. It's safe to run `settle` again after a failure, with the same options. If the first run did issue its settlement, the second is refused, and `show` prints the one that you have yet to send out.
 
-A million claims take about a second and 400 MB to settle, preview or explain, and each earlier settlement of that size adds about a fifth of a second.
+A million claims take about a second and 400 MB to settle, preview or explain, and two to three seconds and 500 MB to list their portions. Each earlier settlement of that size adds about a fifth of a second.
 
 ## The library
 
@@ -174,6 +192,19 @@ fn explain(previous: Settlement?, next: Settlement, group: Group) {
 }
 ```
 
+`Ledger.portions` takes the same arguments as `Ledger.settle`, and returns the rows that `portions` prints. They're the same before and after that settlement is recorded.
+
+```stet
+import acme/warranty { Facts, Ledger }
+import acme/warranty/contracts { Contract }
+
+fn book(ledger: Ledger, contract: Contract, facts: Facts) {
+  for row in ledger.portions(contract, facts) {
+    Console.print("{row.id} in {row.group}: {row.portions.supplier} of {row.cost}")
+  }
+}
+```
+
 ## What's proved, and what's only tested
 
 Proved, for every settlement that `Ledger.settle` returns:
@@ -201,6 +232,12 @@ Proved about explanations, of two settlements that a ledger accepts one after th
 - Where Samples or Verdicts isn't zero, that group's own explanation names a part. Which parts it names is only tested.
 - One group's explanation is refused just when neither settlement has a line for it.
 
+Proved about the list that `Ledger.portions` returns:
+- Every claim has exactly one row, with its own id, group and cost, and there are no other rows.
+- A row's two portions add up to its cost, and each is less than a cent from that side's exact share, at the share that `Ledger.settle` gives its group.
+- On each side, a group's rows add up exactly to its line in that settlement.
+- It's refused just when `Ledger.settle` is, for a reason that's true. It always ends, and doesn't panic short of 2^63 - 1 settlements.
+
 Proved about the command:
 - `settle` saves just what `Ledger.settle` returned, and only if it can be recorded after the settlements that were read. The JSON that it writes reads back as the same settlement.
 - If `settle` succeeds without issuing anything, the settlement that it worked out had no notes.
@@ -209,7 +246,7 @@ Proved about the command:
 - A `settle` whose number, amount and count are right fails only over its files or its facts, and never over these checks.
 - `explain` only explains two settlements that pass the checks below, where the later one's notes lead from the earlier one's portions to its own.
 
-The compiler also checks that the command has no way to replace or remove a file, and that `preview` and `explain` write none.
+The compiler also checks that the command has no way to replace or remove a file, and that `preview`, `explain` and `portions` write none.
 
 Checked on every run, for each earlier settlement that's read:
 - It has the next number.
@@ -231,4 +268,5 @@ Only tested:
 - The printed reports, the wording of refusals, and the exit codes.
 - That lines are in order of market and month, and that the order of the rows makes no difference to a settlement. Generated histories of claims and appeals are also compared with a separate, slow model.
 - That an issued settlement's explanation never changes, and is the one that its preview had. Which parts an explanation lists, the order of its rows, and that a group whose amounts cancel has one. Generated histories are compared with the slow model here too.
+- The order of the list of portions, which claims get the cents that are left, and that the order of the files' rows makes no difference to it. These are compared with the slow model too. The CSV that `portions` prints, and that it's refused with `preview`'s message.
 - That a kill, a power loss or two runs at once never issue half a settlement, or the same one twice.
