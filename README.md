@@ -207,19 +207,21 @@ fn book(ledger: Ledger, contract: Contract, facts: Facts) {
 
 ## What's proved, and what's only tested
 
+The proofs are about the contract and the facts as they reach the library. Reading them from your files and printing the answers are only tested, and [REVIEWS.md](REVIEWS.md) has a case that's misread.
+
 Proved, for every settlement that `Ledger.settle` returns:
 - Every claim is listed once, in its own group. Each group that has claims gets one line, and no other group gets any.
 - A group sets its own share only if it has enough valid samples. Otherwise it takes the first of the contract's pools that has enough, and the fallback only if none has.
 - Only samples that have a verdict and weren't thrown out are counted, each by its latest verdict.
-- The two portions add up to the claim costs exactly, in each group and in total. The supplier's is its share of the group's cost, to the nearest cent.
-- A group gets at most one note, so never both a debit and a credit. With the notes that were recorded before, that comes to just what the supplier owes for it now. That every settlement which was issued has been recorded isn't proved.
-- It keeps the contract, and each part with the state that the facts give it.
-- `Ledger.record` accepts it, if that ledger has recorded nothing since.
+- The two portions add up to the claim costs exactly, in each group and in total. The supplier's portion is its share of the group's cost, to the nearest cent.
+- A group gets at most one note, so never both a debit and a credit. All its notes so far add up to just what the supplier owes for it now, provided that every earlier settlement was recorded in the ledger.
+- The settlement keeps the contract, and each part's state as the facts give it.
+- `Ledger.record` accepts the settlement, if that ledger has recorded nothing since.
 
 Proved about refusals:
 - `Ledger.settle` refuses just when a claim or a part is listed twice, a part has two verdicts with one revision, a verdict has no sample, a market isn't in the contract, the costs' total is too large, or a group with claims has no share. The reason that it gives is true, down to the claim, part, market or group that it names.
-- `Ledger.record` accepts a settlement just when it passes the checks below. Otherwise it says whether the number or the contents are wrong, and leaves the ledger as it was.
-- Both calls always end, and neither panics short of 2^63 - 1 settlements. The proofs don't cover running out of memory.
+- `Ledger.record` accepts a settlement just when it passes the checks under "Checked on every run" below. Otherwise it says whether the number or the contents are wrong, and leaves the ledger as it was.
+- These two calls and `Ledger.portions` always end, and don't panic unless memory runs out or 2^63 - 1 settlements have been recorded.
 
 Proved about the library's two checks:
 - `Ledger.check_books` passes just when the number is the last that was recorded, and the amount is all the recorded debit notes less the credit notes.
@@ -228,23 +230,28 @@ Proved about the library's two checks:
 Proved about explanations, of two settlements that a ledger accepts one after the other:
 - Each group that's explained takes the steps above, each at the share that its contract and its parts give.
 - A group's causes add up exactly to its note, or to zero if it has none. Every group that has a note has a row, and none has two.
-- Claims is 0.00 if the group has a line with the same cost in both, and Share if its share has the same counts and pool, or the same fallback. Samples is 0.00 if the same parts are valid in the same groups, Verdicts if no part that's valid in both has a new finding, and Contract if the contract is the same.
-- Where Samples or Verdicts isn't zero, that group's own explanation names a part. Which parts it names is only tested.
+- A cause in which nothing changed gets 0.00. That is:
+  - Claims, if the group has a line with the same cost in both settlements.
+  - Samples, if the same parts are valid in the same groups.
+  - Verdicts, if no part that's valid in both has a new finding.
+  - Contract, if the contract is the same.
+  - Share, if the group's share has the same counts and pool, or the same fallback.
+- Where Samples or Verdicts isn't zero, that group's own explanation names at least one part.
 - One group's explanation is refused just when neither settlement has a line for it.
 
 Proved about the list that `Ledger.portions` returns:
 - Every claim has exactly one row, with its own id, group and cost, and there are no other rows.
 - A row's two portions add up to its cost, and each is less than a cent from that side's exact share, at the share that `Ledger.settle` gives its group.
 - On each side, a group's rows add up exactly to its line in that settlement.
-- It's refused just when `Ledger.settle` is, for a reason that's true. It always ends, and doesn't panic short of 2^63 - 1 settlements.
+- It's refused just when `Ledger.settle` is, for a reason that's true.
 
 Proved about the command:
 - `settle` saves just what `Ledger.settle` returned, and only if it can be recorded after the settlements that were read. The JSON that it writes reads back as the same settlement.
-- If `settle` succeeds without issuing anything, the settlement that it worked out had no notes.
-- A settlement that's issued has the number after yours, and your amount plus its debit notes less its credit notes is exactly what the supplier owes now.
-- It drops exactly as many of the newest settlement's claims and parts as you confirmed. If you confirm any, and the run succeeds, a settlement is issued.
-- A `settle` whose number, amount and count are right fails only over its files or its facts, and never over these checks.
-- `explain` only explains two settlements that pass the checks below, where the later one's notes lead from the earlier one's portions to its own.
+- If `settle` succeeds without issuing anything, no note was due.
+- A settlement that's issued has the number after `--after`. `--billed` plus its debit notes less its credit notes is exactly what the supplier owes now.
+- Of the claims and parts that the newest settlement's file lists, the next one drops exactly as many as `--dropped` confirms. If you confirm any, and the run succeeds, a settlement is issued.
+- If `--after` and `--billed` agree with settlements/, and `--dropped` is the right count, `settle` is only refused over its files or its facts.
+- `explain` only compares settlements whose portions and shares pass the checks below, and only if the later one's notes make up the difference between them.
 
 The compiler also checks that the command has no way to replace or remove a file, and that `preview`, `explain` and `portions` write none.
 
@@ -265,8 +272,10 @@ Checked on every run, for each earlier settlement that's read:
 Only tested:
 - Reading the command line, the contract and the CSV files, handing them to the library, and finding and reading the files in settlements/, including one from an earlier build.
 - That `preview` makes the same check of your books, and lists the drops in order. That wrong books are refused even if nothing has changed.
-- The printed reports, the wording of refusals, and the exit codes.
-- That lines are in order of market and month, and that the order of the rows makes no difference to a settlement. Generated histories of claims and appeals are also compared with a separate, slow model.
-- That an issued settlement's explanation never changes, and is the one that its preview had. Which parts an explanation lists, the order of its rows, and that a group whose amounts cancel has one. Generated histories are compared with the slow model here too.
-- The order of the list of portions, which claims get the cents that are left, and that the order of the files' rows makes no difference to it. These are compared with the slow model too. The CSV that `portions` prints, and that it's refused with `preview`'s message.
+- The printed reports and their totals, the wording of refusals, and the exit codes. An explanation's list of `causes`, and looking up its amounts with `amount` and `total`.
+- That lines are in order of market and month, and that the order of the files' rows makes no difference to a settlement or to the list of portions.
+- That an issued settlement's explanation never changes, and is the one that its preview had. Which parts an explanation lists, the order of its rows, and that a group whose amounts cancel has a row.
+- The order of the list of portions, and which claims get the cents that are left. The CSV that `portions` prints, and that it's refused with `preview`'s message.
 - That a kill, a power loss or two runs at once never issue half a settlement, or the same one twice.
+
+The tests also compare settlements, explanations and portions with a separate, slow model, over generated histories of claims and appeals.
