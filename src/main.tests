@@ -1204,3 +1204,72 @@ test "portions takes no number and no options" with scenarios {
     }
   })
 }
+
+// Every command that reads today's files has to give this refusal, and issue nothing.
+fn expect_all_refuse(message: Str) {
+  issued = archive.last_number("case")
+  settle_next = if issued == 0 { issue_first } else { issue_second }
+  for command in [settle_next, "preview case", "portions case", "explain case"] {
+    expect run_command(command) == refused(message)
+  }
+
+  expect archive.last_number("case") == issued
+}
+
+fn expect_bill(total: Str) {
+  expect run_command("preview case").stdout.ends_with("The supplier pays {total}.\n")
+}
+
+fn cut_off(name: Str, bytes: Int) {
+  text = io.read_text("case/{name}")
+  write_file("case/{name}", text.first_bytes(text.size - bytes))
+}
+
+fn cut_short(name: Str, column: Str) -> Text {
+  "{name}: the last {column} may have been cut short. If it's whole, end its line"
+}
+
+test "an appeal that was cut short isn't given to another part" with scenarios {
+  with_example(() => {
+    add_row("samples.csv", "P10,US,2026-03,accepted")
+    rows = io.read_text("case/verdicts.csv").lines().map(row => {
+      (part, some(rest)) = row.cut(',') else panic("a row has several cells")
+      "{rest},{part}\n"
+    })
+
+    write_file("case/verdicts.csv", rows.join("") + "1,supplier,P10\n")
+    first = run_command(issue_first)
+    expect first.exit_code == 0
+
+    add_row("verdicts.csv", "2,carmaker,P10")
+    cut_off("verdicts.csv", 2)
+    expect_all_refuse(cut_short("verdicts.csv", "part"))
+    expect run_command("show case 1") == first
+  })
+}
+
+test "a file that stops in its last market, id or revision is refused" with scenarios {
+  with_example(() => {
+    change_file("case/contract.json", `"US":`, `"DE2": "America", "US":`)
+    write_file("case/claims.csv", "id,month,cost,market\nC1,2026-01,900.00,DE2\n")
+    expect_bill("360.00")
+    for _ in 0..2 {
+      cut_off("claims.csv", 1)
+      expect_all_refuse(cut_short("claims.csv", "market"))
+    }
+
+    write_file("case/claims.csv", "market,month,cost,id\nDE,2026-01,900.00,C1")
+    expect_all_refuse(cut_short("claims.csv", "id"))
+
+    add_row("claims.csv", "")
+    write_file("case/verdicts.csv", "part,finding,revision\nP3,carmaker,2026031")
+    expect_all_refuse(cut_short("verdicts.csv", "revision"))
+  })
+}
+
+test "the example needs no final line breaks" with scenarios {
+  with_example(() => {
+    for name in ["claims.csv", "samples.csv", "verdicts.csv"] { cut_off(name, 1) }
+    expect_bill("1225.25")
+  })
+}
