@@ -50,17 +50,57 @@ test "a cost that a spreadsheet has rounded to an exponent is refused" {
 }
 
 // A cut between two rows can't be told from a shorter file, so the rows before it are still read.
-test "wherever a file is cut short, a row that's read is a whole one" {
-  whole = read_facts("case")
-  name = each("claims.csv", "samples.csv", "verdicts.csv")
-  text =
-    io.read_text("case/{name}").replace("\n", each("\n", "\r\n")).replace(",", each(",", " , "))
+fn expect_only_whole_rows(name: Str, text: Str) {
+  whole = read_with(name, text) else panic("the whole file should be read")
   for size in 0..text.size {
     facts = read_with(name, text.bytes[..size]) else continue
     expect facts.claims == whole.claims.first_items(facts.claims.size)
     expect facts.samples == whole.samples.first_items(facts.samples.size)
     expect facts.verdicts == whole.verdicts.first_items(facts.verdicts.size)
   }
+}
+
+test "wherever a file is cut short, a row that's read is a whole one" {
+  name = each("claims.csv", "samples.csv", "verdicts.csv")
+  text =
+    io.read_text("case/{name}").replace("\n", each("\n", "\r\n")).replace(",", each(",", " , "))
+  expect_only_whole_rows(name, text)
+}
+
+// A file of one row. A cut can leave a valid cell of each of its names and numbers.
+table Sheet | file: Str      | header: Str                | row: Str {
+  claims    | "claims.csv"   | "id,market,month,cost"     | "C12,DE2,2026-11,1250.55"
+  samples   | "samples.csv"  | "part,market,month,status" | "P10,DE2,2026-11,thrown_out"
+  verdicts  | "verdicts.csv" | "part,revision,finding"    | "P10,20260315,carmaker"
+}
+
+// Returns the line with its cells in the order of their ranks.
+fn arrange(line: Str, ranks: [u8; 4]) -> Text {
+  cells = line.split(',').list()
+  List.filled_by(cells.size, at => at).sorted_by(at => ranks[at]).map(at => cells[at]).join(",")
+}
+
+test "whatever the order of a file's columns, no cell is read in part" (ranks: [u8; 4]) {
+  sheet = each(Sheet.all)
+  text = "{arrange(sheet.header, ranks)}\n{arrange(sheet.row, ranks)}\n"
+  expect_only_whole_rows(sheet.file, text.replace("\n", each("\n", "\r\n", " \n")))
+}
+
+test "a name isn't read in part if it's cut at a quote of its own" {
+  expect_only_whole_rows("verdicts.csv", "revision,finding,part\n1,supplier,\"P1\"\"0\"\n")
+}
+
+test "a file needs no final line break after its header, a month, a word or an ignored cell" {
+  (name, text) = each(
+    ("claims.csv", "market,month,cost,id"),
+    ("claims.csv", "id,market,cost,month\nC1,DE,500,2026-01"),
+    ("claims.csv", "id,market,month,cost,part\nC1,DE,2026-01,500,P1"),
+    ("samples.csv", "part,market,month,status\nP1,DE,2026-01,accepted"),
+    ("verdicts.csv", "part,revision,finding,id\nP1,1,supplier,17"),
+  )
+
+  facts = read_with(name, text)
+  expect facts is not none and facts == read_with(name, "{text}\n")
 }
 
 test "a file needs no final line break if its last cost is plainly whole" {
