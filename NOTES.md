@@ -23,6 +23,7 @@ None.
 17. Each portion of a claim is less than a cent from that side's exact share of it.
 18. A group's rows add up exactly to its line in the settlement, on each side, so that what's booked is what's billed.
 19. The same facts give the same list of portions, whatever order their rows are in.
+20. Wherever a file is cut short, and whatever the order of its columns, no id, part, market, revision or cost is read in part.
 
 ## Other rules
 - A small group takes its share from all the valid samples in a wider pool, its own and those of large groups included. A group that has enough samples keeps its own share.
@@ -34,7 +35,7 @@ None.
 - A settlement is refused if a claim or a part is listed twice, a part has two verdicts with one revision, a verdict has no sample, or a market isn't in the contract.
 - Ids, markets and regions are compared exactly, so `de` isn't `DE`. Spaces and tabs around a CSV cell are dropped, but no-break spaces aren't. Extra columns are ignored, though no two columns may have the same name.
 - All amounts are in one currency, with a decimal point and at most two places, so `1.500` is refused rather than taken for 1.50 or 1500. A cost can't be negative, so a claim is corrected by changing or removing it. Costs that add up to more than 2^63 - 1 cents are refused.
-- claims.csv is refused as cut short if it stops, with no line break, in a cost that has fewer than two places.
+- A CSV file is refused as cut short if its last row stops, with no line break, in an id, a part, a market or a revision, even in quotes, or in a cost that has fewer than two places. An extra column is ignored here too, even if it has one of those names.
 - A group that has samples and no claims gets no line, but its samples count in pools.
 - Today's contract applies to all claims, so changing it resettles the old ones too.
 - A change to a group's claims or share that moves no money is still issued, as a settlement with no notes.

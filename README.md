@@ -207,7 +207,7 @@ fn book(ledger: Ledger, contract: Contract, facts: Facts) {
 
 ## What's proved, and what's only tested
 
-The proofs are about the contract and the facts as they reach the library. Reading them from your files and printing the answers are only tested, and [REVIEWS.md](REVIEWS.md) has a case that's misread.
+The proofs are about the contract and the facts as they reach the library. Reading them from your files and printing the answers are only tested.
 
 Proved, for every settlement that `Ledger.settle` returns:
 - Every claim is listed once, in its own group. Each group that has claims gets one line, and no other group gets any.

@@ -51,7 +51,7 @@ pub fn read_contract(folder: Path) -> Contract {
 }
 
 pub fn read_facts(folder: Path) -> Facts {
-  claims = read_claim_rows(folder).map(row => {
+  claims = read_rows<ClaimRow>(folder, "claims.csv").map(row => {
     Claim {
       id: row.id,
       group: Group { market: row.market, month: row.month },
@@ -74,34 +74,32 @@ pub fn read_facts(folder: Path) -> Facts {
   Facts { claims, samples, verdicts }
 }
 
-fn read_claim_rows(folder: Path) -> List<ClaimRow> {
-  text = io.read_text("{folder}/claims.csv")
-  rows = decode_rows<ClaimRow>("claims.csv", text)
-  if may_stop_inside_cost(text) {
+fn read_rows<T: csv.Csv + Owned>(folder: Path, name: Str) -> List<T> {
+  text = io.read_text("{folder}/{name}")
+  rows = csv.decode<T>(text, ',', csv.RecordOptions { trim_cells: true }) catch e {
+    fail InvalidFile { file: "{name}", problem: "{e}" }
+  }
+
+  headings = csv.named_reader(text, ',').names
+  last = (headings.last() else panic("the columns were found")).trim()
+  if not rows.is_empty() and csv.column_names<T>().has(last) and may_stop_inside(last, text) {
     fail InvalidFile {
-      file: "claims.csv",
-      problem: "the last cost may have been cut short. If it's whole, end its line",
+      file: "{name}",
+      problem: "the last {last} may have been cut short. If it's whole, end its line",
     }
   }
 
   rows
 }
 
-// Whether the text's very last characters are a cost that could have had more digits.
-fn may_stop_inside_cost(text: Str) -> Bool {
-  reader = csv.named_reader(text, ',')
-  (_, some(last_cell)) = text.cut_last(',') else return false
-  reader.names.last()?.trim() == "cost"
-    and MoneyCell.read(last_cell.trim_start()) is not none
-    and decimal_places(last_cell) < 2
-}
-
-fn read_rows<T: csv.Csv + Owned>(folder: Path, name: Str) -> List<T> {
-  decode_rows<T>(name, io.read_text("{folder}/{name}"))
-}
-
-fn decode_rows<T: csv.Csv + Owned>(name: Str, text: Str) -> List<T> {
-  csv.decode<T>(text, ',', csv.RecordOptions { trim_cells: true }) catch e {
-    fail InvalidFile { file: "{name}", problem: "{e}" }
+// Whether the text's very last characters are a cell of this column that could have had more.
+fn may_stop_inside(column: Str, text: Str) -> Bool {
+  match column {
+    // Even a closing quote may be the first half of a doubled one.
+    "id" | "part" | "market" | "revision" => not text.ends_with("\n")
+    "cost" => text.cut_last(',').1 is some(cell)
+      and MoneyCell.read(cell.trim_start()) is not none
+      and decimal_places(cell) < 2
+    else => false
   }
 }
