@@ -1273,3 +1273,26 @@ test "the example needs no final line breaks" with scenarios {
     expect_bill("1225.25")
   })
 }
+
+test "a cost with a comma isn't billed in part if every line ends in a comma" with scenarios {
+  with_example(() => {
+    change_file("case/claims.csv", "\n", ",\n")
+    add_row("claims.csv", "C6,US,2026-03,1,250.50")
+    expect_all_refuse("claims.csv: a cell has text under a blank heading, on line 7")
+
+    change_file("case/claims.csv", "2026-03,1,250.50", "2026-03,1250.50,")
+    expect_bill("1725.45")
+  })
+}
+
+test "a first column of row numbers needs no heading" with scenarios {
+  with_example(() => {
+    var numbered = ""
+    for at, row in io.read_text("case/claims.csv").lines() {
+      numbered.add(if at == 0 { ",{row}\n" } else { "{at},{row}\n" })
+    }
+
+    write_file("case/claims.csv", numbered)
+    expect_bill("1225.25")
+  })
+}
