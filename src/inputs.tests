@@ -112,3 +112,42 @@ test "a file needs no final line break if its last cost is plainly whole" {
 
   expect read_with("claims.csv", text)?.claims.map(each => each.cost.units) == [50_000]
 }
+
+test "a comma that splits any cell is refused, however many spare columns a file has" (
+  ranks: [u8; 4],
+) {
+  sheet = each(Sheet.all)
+  spare = ",".repeat(each(0..3))
+  header = "{arrange(sheet.header, ranks)},{spare}"
+  row = arrange(sheet.row, ranks)
+  expect read_with(sheet.file, "{header}\n{row},{spare}\n") is not none
+  for at in 1..row.size {
+    if row[at - 1] == ',' or row[at] == ',' { continue }
+    split = "{row.first_bytes(at)},{row.last_bytes(row.size - at)}"
+    expect read_with(sheet.file, "{header}\n{split}{spare}\n") is none
+  }
+}
+
+data ExtraColumn { position: u8, is_named: Bool, has_text: Bool }
+
+test "an extra column is ignored, unless it has text and no name and follows a named one" (
+  extras: List<ExtraColumn>,
+) {
+  sheet = each(Sheet.all)
+  plain = read_with(sheet.file, "{sheet.header}\n{sheet.row}\n")
+  var header = sheet.header.split(',').map(name => "{name}")
+  var row = sheet.row.split(',').map(cell => "{cell}")
+  for number, extra in extras {
+    at = extra.position % (header.size + 1)
+    padding = " ".repeat(number)
+    header.insert(at, if extra.is_named { "extra {number}" } else { padding })
+    row.insert(at, if extra.has_text { "7" } else { padding })
+  }
+
+  has_stray_text = List.filled_by(header.size, at => at).any(at => {
+    header[at].trim() == "" and row[at] == "7" and header[..at].any(name => name.trim() != "")
+  })
+
+  facts = read_with(sheet.file, "{header.join(",")}\n{row.join(",")}\n")
+  expect facts == if has_stray_text { none } else { plain }
+}
