@@ -34,6 +34,7 @@ None.
 - A sample that awaits its verdict isn't valid yet. One that's thrown out stays out, whatever verdicts follow, until its status is changed back.
 - A settlement is refused if a claim or a part is listed twice, a part has two verdicts with one revision, a verdict has no sample, or a market isn't in the contract.
 - Ids, markets and regions are compared exactly, so `de` isn't `DE`. Spaces and tabs around a CSV cell are dropped, but no-break spaces aren't. Extra columns are ignored, though no two columns may have the same name.
+- A CSV row is refused if it has text under a blank heading that's to the right of a named one. A heading or a cell that has only white space is blank.
 - All amounts are in one currency, with a decimal point and at most two places, so `1.500` is refused rather than taken for 1.50 or 1500. A cost can't be negative, so a claim is corrected by changing or removing it. Costs that add up to more than 2^63 - 1 cents are refused.
 - A CSV file is refused as cut short if its last row stops, with no line break, in an id, a part, a market or a revision, even in quotes, or in a cost that has fewer than two places. An extra column is ignored here too, even if it has one of those names.
 - A group that has samples and no claims gets no line, but its samples count in pools.

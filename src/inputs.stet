@@ -80,6 +80,13 @@ fn read_rows<T: csv.Csv + Owned>(folder: Path, name: Str) -> List<T> {
     fail InvalidFile { file: "{name}", problem: "{e}" }
   }
 
+  if first_line_with_stray_text(text) is some(line) {
+    fail InvalidFile {
+      file: "{name}",
+      problem: "a cell has text under a blank heading, on line {line}",
+    }
+  }
+
   headings = csv.named_reader(text, ',').names
   last = (headings.last() else panic("the columns were found")).trim()
   if not rows.is_empty() and csv.column_names<T>().has(last) and may_stop_inside(last, text) {
@@ -90,6 +97,23 @@ fn read_rows<T: csv.Csv + Owned>(folder: Path, name: Str) -> List<T> {
   }
 
   rows
+}
+
+// Text under a blank heading may be the rest of a cell that was split at a comma, as in 1,250.50.
+// That can't be so to the left of every named column, where row numbers go.
+fn first_line_with_stray_text(text: Str) -> Int? {
+  var reader = csv.named_reader(text, ',')
+  first_named = try reader.names.find_where(name => not name.is_blank())
+  var spare = List<Int>()
+  for at, name in reader.names {
+    if at > first_named and name.is_blank() { spare.push(at) }
+  }
+
+  while not spare.is_empty() and reader.next() {
+    if spare.any(at => not reader.row[at].is_blank()) { return reader.line }
+  }
+
+  none
 }
 
 // Whether the text's very last characters are a cell of this column that could have had more.
