@@ -187,6 +187,7 @@ test "an appeal is settled once, and earlier settlements stay as they were" with
 // Earlier builds issued these. Users have such files, so don't write them again to pass a test.
 const first_settlement: [u8] = embed "golden/1.json"
 const first_with_parts: [u8] = embed "golden/1_with_parts.json"
+const first_with_spaced_region: [u8] = embed "golden/1_with_spaced_region.json"
 
 test "a settlement that an earlier build issued is still accepted" with scenarios {
   with_example(() => {
@@ -1294,5 +1295,55 @@ test "a first column of row numbers needs no heading" with scenarios {
 
     write_file("case/claims.csv", numbered)
     expect_bill("1225.25")
+  })
+}
+
+test "a name with an unseen character at either end is refused" with scenarios {
+  with_example(() => {
+    (name, row, problem) = each(
+      ("claims.csv", "C1\u{a0},DE,2026-01,500.00", "id \"C1\u{a0}\" ends with U+00A0"),
+      ("claims.csv", "\u{feff}C1,DE,2026-01,500.00", "id \"\u{feff}C1\" begins with U+FEFF"),
+      ("samples.csv", "P1\u{200b},DE,2026-01,accepted", "part \"P1\u{200b}\" ends with U+200B"),
+    )
+
+    add_row(name, row)
+    expect_all_refuse("{name}: {problem}")
+  })
+}
+
+test "a space after a region doesn't take a market out of its pool" with scenarios {
+  with_example(() => {
+    change_file("case/contract.json", `"FR": "Europe"`, `"FR": "Europe "`)
+    expect_all_refuse(`contract.json: region "Europe " ends with U+0020`)
+  })
+}
+
+test "a no-break space inside a name, or a byte-order mark that starts a file, is accepted"
+    with scenarios {
+  with_example(() => {
+    for (name, contents) in example { write_file("case/{name}", concat(["\u{feff}", contents])) }
+    expect_bill("1225.25")
+
+    add_row("claims.csv", "C\u{a0}6,US,2026-03,10.00")
+    expect_bill("1229.25")
+  })
+}
+
+test "a settlement that was issued with unseen characters in its names still opens" with scenarios {
+  with_example(() => {
+    path = "case/settlements/1.json"
+    write_file(path, first_with_spaced_region)
+    expect run_command("show case 1").stdout.ends_with("The supplier pays 1200.20.\n")
+    expect explained("1")[4] == "Total 1200.20 0.00 0.00 0.00 1200.20"
+    expect run_command("settle case --after 1 --billed 1200.20").stdout.ends_with("""
+      FR 2026-01  debit   25.05
+
+      The supplier pays 25.05.
+
+      """)
+
+    for name in ["C1", "P1", "US"] { change_file(path, "\"{name}\"", "\"{name}\u{a0}\"") }
+    expect run_command("show case 1").stdout.ends_with("The supplier pays 1200.20.\n")
+    expect explained("1 --group \"US\u{a0} 2026-03\"")[1] == "Claims 1000.00 400.00 40.00% fallback"
   })
 }
