@@ -151,3 +151,53 @@ test "an extra column is ignored, unless it has text and no name and follows a n
   facts = read_with(sheet.file, "{header.join(",")}\n{row.join(",")}\n")
   expect facts == if has_stray_text { none } else { plain }
 }
+
+// Every place in a case's files that has a name, which stands where the * is.
+table Slot       | file: Str       | kind: Str | text: Str {
+  claim_id       | "claims.csv"    | "id"      | "id,market,month,cost\n*,DE,2026-01,1\n"
+  claim_market   | "claims.csv"    | "market"  | "id,market,month,cost\nC1,*,2026-01,1\n"
+  sample_part    | "samples.csv"   | "part"    | "part,market,month,status\n*,DE,2026-01,accepted\n"
+  sample_market  | "samples.csv"   | "market"  | "part,market,month,status\nP,*,2026-01,accepted\n"
+  verdict_part   | "verdicts.csv"  | "part"    | "part,revision,finding\n*,1,supplier\n"
+  covered_market | "contract.json" | "market"  | `{"min_samples":1,"markets":{*:"E"},"pooling":[]}`
+  region         | "contract.json" | "region"  | `{"min_samples":1,"markets":{"D":*},"pooling":[]}`
+}
+
+// Returns none if the name is accepted there.
+fn Slot.problem_with(self, name: Str) -> Text? {
+  quoted = if @file == "contract.json" { json.quote(name) } else { "\"{name.replace(`"`, `""`)}\"" }
+
+  Fs.files["case/{@file}"] = copy @text.replace("*", quoted).bytes
+  _ = (read_contract("case"), read_facts("case")) catch InvalidFile(refusal) {
+    expect refusal.file == @file
+    return refusal.problem
+  }
+
+  none
+}
+
+// Unicode's White_Space characters, and the two of no width.
+const unseen_characters = "\t\n\u{b}\u{c}\r \u{85}\u{a0}\u{1680}\u{2000}\u{2001}\u{2002}\u{2003}"
+  + "\u{2004}\u{2005}\u{2006}\u{2007}\u{2008}\u{2009}\u{200a}\u{2028}\u{2029}\u{202f}\u{205f}"
+  + "\u{3000}\u{200b}\u{feff}"
+
+fn Slot.expect_rule_for(self, char: Char) {
+  is_trimmed = @file != "contract.json" and char is ' ' | '\t'
+  is_refused = unseen_characters.char_list().has(char) and not is_trimmed
+  code = "U+{Int(char).hex(4).upper_ascii()}"
+  for (name, verb) in [("{char}Aé", "begins"), ("Aé{char}", "ends")] {
+    expect @problem_with(name)
+      == if is_refused { "{@kind} \"{name}\" {verb} with {code}" } else { none }
+  }
+
+  expect @problem_with("A{char}é") is none
+}
+
+test "no name in any file begins or ends with an unseen character, and no other is refused" (
+  other: Char,
+) {
+  slot = each(Slot.all)
+  for char in unseen_characters.char_list() + ['\u{200c}', '\u{180e}', '\u{1f}', other] {
+    slot.expect_rule_for(char)
+  }
+}
