@@ -24,6 +24,7 @@ None.
 18. A group's rows add up exactly to its line in the settlement, on each side, so that what's booked is what's billed.
 19. The same facts give the same list of portions, whatever order their rows are in.
 20. Wherever a file is cut short, and whatever the order of its columns, no id, part, market, revision or cost is read in part.
+21. A settlement that has been issued still opens, even if its names would now be refused in a case's files.
 
 ## Other rules
 - A small group takes its share from all the valid samples in a wider pool, its own and those of large groups included. A group that has enough samples keeps its own share.
@@ -33,7 +34,8 @@ None.
 - To reach its group's amount, the supplier's portion of each claim is rounded down, and the cents that are left go to the claims that lost the most, one each. Of two that lost the same, the one whose id comes first gets the cent.
 - A sample that awaits its verdict isn't valid yet. One that's thrown out stays out, whatever verdicts follow, until its status is changed back.
 - A settlement is refused if a claim or a part is listed twice, a part has two verdicts with one revision, a verdict has no sample, or a market isn't in the contract.
-- Ids, markets and regions are compared exactly, so `de` isn't `DE`. Spaces and tabs around a CSV cell are dropped, but no-break spaces aren't. Extra columns are ignored, though no two columns may have the same name.
+- Ids, markets and regions are compared exactly, so `de` isn't `DE`. Spaces and tabs around a CSV cell are dropped, but one outside a cell's quotes is refused. Extra columns are ignored, though no two columns may have the same name.
+- An id, a part, a market or a region is refused if it then begins or ends with Unicode white space, U+200B or U+FEFF, and the message gives that character's code. One that has nothing else is refused as blank. Nothing is dropped from the contract's names, so a plain space is refused there too.
 - A CSV row is refused if it has text under a blank heading that's to the right of a named one. A heading or a cell that has only white space is blank.
 - All amounts are in one currency, with a decimal point and at most two places, so `1.500` is refused rather than taken for 1.50 or 1500. A cost can't be negative, so a claim is corrected by changing or removing it. Costs that add up to more than 2^63 - 1 cents are refused.
 - A CSV file is refused as cut short if its last row stops, with no line break, in an id, a part, a market or a revision, even in quotes, or in a cost that has fewer than two places. An extra column is ignored here too, even if it has one of those names.

@@ -45,13 +45,22 @@ data VerdictRow is csv.Csv { part: Name, revision: Revision, finding: Finding }
 
 pub fn read_contract(folder: Path) -> Contract {
   source = io.read("{folder}/contract.json")
-  json.decode_strict<Contract>(source) catch e {
+  contract = json.decode_strict<Contract>(source) catch e {
     fail InvalidFile { file: "contract.json", problem: "{e}" }
   }
+
+  for market, region in contract.markets {
+    check_name("contract.json", "market", market)
+    check_name("contract.json", "region", region)
+  }
+
+  contract
 }
 
 pub fn read_facts(folder: Path) -> Facts {
   claims = read_rows<ClaimRow>(folder, "claims.csv").map(row => {
+    check_name("claims.csv", "id", row.id)
+    check_name("claims.csv", "market", row.market)
     Claim {
       id: row.id,
       group: Group { market: row.market, month: row.month },
@@ -60,6 +69,8 @@ pub fn read_facts(folder: Path) -> Facts {
   })
 
   samples = read_rows<SampleRow>(folder, "samples.csv").map(row => {
+    check_name("samples.csv", "part", row.part)
+    check_name("samples.csv", "market", row.market)
     Sample {
       part: row.part,
       group: Group { market: row.market, month: row.month },
@@ -68,21 +79,33 @@ pub fn read_facts(folder: Path) -> Facts {
   })
 
   verdicts = read_rows<VerdictRow>(folder, "verdicts.csv").map(row => {
+    check_name("verdicts.csv", "part", row.part)
     Verdict { part: row.part, revision: row.revision, finding: row.finding }
   })
 
   Facts { claims, samples, verdicts }
 }
 
+// An unseen character at one end makes another name that looks the same. Name itself allows them,
+// since settlements that were issued with such names have to open.
+fn check_name(file: Str, kind: Str, name: Str) {
+  for (verb, end) in [("begins", name.chars.first()), ("ends", name.last_bytes(4).chars.last())] {
+    if end is some(char) and (char.is_space() or char is '\u{200b}' | '\u{feff}') {
+      code = Int(char).hex(4).upper_ascii()
+      fail InvalidFile { file, problem: "{kind} \"{name}\" {verb} with U+{code}" }
+    }
+  }
+}
+
 fn read_rows<T: csv.Csv + Owned>(folder: Path, name: Str) -> List<T> {
   text = io.read_text("{folder}/{name}")
   rows = csv.decode<T>(text, ',', csv.RecordOptions { trim_cells: true }) catch e {
-    fail InvalidFile { file: "{name}", problem: "{e}" }
+    fail InvalidFile { file: name, problem: "{e}" }
   }
 
   if first_line_with_stray_text(text) is some(line) {
     fail InvalidFile {
-      file: "{name}",
+      file: name,
       problem: "a cell has text under a blank heading, on line {line}",
     }
   }
@@ -91,7 +114,7 @@ fn read_rows<T: csv.Csv + Owned>(folder: Path, name: Str) -> List<T> {
   last = (headings.last() else panic("the columns were found")).trim()
   if not rows.is_empty() and csv.column_names<T>().has(last) and may_stop_inside(last, text) {
     fail InvalidFile {
-      file: "{name}",
+      file: name,
       problem: "the last {last} may have been cut short. If it's whole, end its line",
     }
   }

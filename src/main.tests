@@ -1150,7 +1150,7 @@ test "a name is printed unchanged, and only quoted for a comma, a quote or a lin
       `"a""b"`,
       `"a,b"`,
       "é",
-      "\u{feff}C1",
+      "é\u{feff}1",
     ]
 
     write_file("case/claims.csv", "id,market,month,cost\n")
