@@ -187,6 +187,7 @@ test "an appeal is settled once, and earlier settlements stay as they were" with
 // Earlier builds issued these. Users have such files, so don't write them again to pass a test.
 const first_settlement: [u8] = embed "golden/1.json"
 const first_with_parts: [u8] = embed "golden/1_with_parts.json"
+const first_with_no_samples: [u8] = embed "golden/1_with_no_samples.json"
 const first_with_spaced_region: [u8] = embed "golden/1_with_spaced_region.json"
 
 test "a settlement that an earlier build issued is still accepted" with scenarios {
@@ -637,13 +638,91 @@ test "a drop that changes no line is issued, so that it's confirmed only once" w
   })
 }
 
-test "a new part or revision that changes no line isn't issued" with scenarios {
+fn unchanged_since(number: Int) -> CommandResult {
+  CommandResult { stdout: "Nothing has changed since settlement {number}.\n" }
+}
+
+test "two appeals that cancel are kept, so that losing one is a drop" with scenarios {
   with_example(() => {
     expect run_command(issue_first).exit_code == 0
+    add_row("verdicts.csv", "P1,2,carmaker\nP3,2,supplier")
+    expect settle_in_brief("--after 1 --billed 1225.25")
+      == "Settlement 2: There are no debit or credit notes."
+    expect explained("2")[1..] == [
+      "",
+      "Part P1: DE 2026-01 supplier -> DE 2026-01 carmaker",
+      "Part P3: DE 2026-01 carmaker -> DE 2026-01 supplier",
+    ]
+
+    remove_rows("verdicts.csv", "P3,2")
+    expect run_command("preview case").stdout.ends_with(".\n\nDropped part P3\n")
+    expect run_command("settle case --after 2 --billed 1225.25") == unconfirmed(0, 1, 0)
+    expect settle_in_brief("--after 2 --billed 1225.25 --dropped 1")
+      == "Settlement 3: The supplier gets back 331.31."
+  })
+}
+
+test "a new part or revision that changes no line is issued, but a new contract isn't"
+    with scenarios {
+  with_example(() => {
+    expect run_command(issue_first).exit_code == 0
+    change_file("case/contract.json", `"US":`, `"CA": "America", "US":`)
+    expect run_command(issue_second) == unchanged_since(1)
+
     add_row("samples.csv", "P9,US,2026-03,accepted")
-    add_row("verdicts.csv", "P4,2,supplier")
-    expect run_command(issue_second)
-      == CommandResult { stdout: "Nothing has changed since settlement 1.\n" }
+    expect settle_in_brief("--after 1 --billed 1225.25")
+      == "Settlement 2: There are no debit or credit notes."
+
+    add_row("verdicts.csv", "P1,2,supplier")
+    expect settle_in_brief("--after 2 --billed 1225.25")
+      == "Settlement 3: There are no debit or credit notes."
+    expect run_command("settle case --after 3 --billed 1225.25") == unchanged_since(3)
+  })
+}
+
+test "new costs that keep their group's total aren't issued, though the portions change"
+    with scenarios {
+  with_example(() => {
+    expect run_command(issue_first).exit_code == 0
+    change_file("case/claims.csv", "C1,DE,2026-01,500.00", "C1,DE,2026-01,100.00")
+    change_file("case/claims.csv", "C2,DE,2026-01,400.00", "C2,DE,2026-01,800.00")
+    expect run_command(issue_second) == unchanged_since(1)
+    expect run_command("portions case").stdout.lines()[1] == "C1,DE,2026-01,100.00,66.67,33.33"
+  })
+}
+
+type PartNews = part | revision | state
+
+test "after an earlier build's settlement, just what that build kept is compared" with scenarios {
+  with_example(() => {
+    keeps_parts = each(false, true)
+    write_file(
+      "case/settlements/1.json",
+      if keeps_parts { first_with_parts } else { first_settlement },
+    )
+    news = each(PartNews.all)
+    match news {
+      :part => add_row("samples.csv", "P9,US,2026-03,accepted")
+      :revision => add_row("verdicts.csv", "P4,2,supplier")
+      :state => change_file("case/verdicts.csv", "no_fault_found", "carmaker")
+    }
+
+    if keeps_parts and news is not :state {
+      expect settle_in_brief("--after 1 --billed 1225.25")
+        == "Settlement 2: There are no debit or credit notes."
+    } else {
+      expect run_command(issue_second) == unchanged_since(1)
+    }
+  })
+}
+
+test "an earlier build that had no parts to keep isn't taken for one that kept none"
+    with scenarios {
+  with_example(() => {
+    write_file("case/settlements/1.json", first_with_no_samples)
+    write_file("case/claims.csv", "id,market,month,cost\nC5,US,2026-03,1000.00\n")
+    expect settle_in_brief("--after 1 --billed 400")
+      == "Settlement 2: There are no debit or credit notes."
   })
 }
 
