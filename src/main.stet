@@ -122,6 +122,17 @@ fn settle(folder: Path, options: SettleOptions) -> Text {
 
   claim if succeeds and options.dropped > 0 { archive.add returned _ }
 
+  // Every part and revision that it read is on record, so that losing one later is a drop. The
+  // earliest builds kept no parts and no contract.
+  claim if succeeds {
+    archive.add returned _
+      or (last archive.read returned history
+        and history.latest is some(latest)
+        and last Ledger.settle returned settled
+        and (drops.lost_parts(settled.parts, latest.parts).is_empty()
+          or (latest.parts.is_empty() and latest.contract is none)))
+  }
+
   // A run whose number, amount and count are right only fails over its files or its facts.
   claim succeeds
     or archive.last_number failed _

@@ -844,6 +844,57 @@ test "whatever the files change to, no drop is settled unless it's confirmed" (
   })
 }
 
+// Returns the part's highest revision and its state.
+fn Returned.summary(self) -> (Int?, Place, Text) {
+  highest = @findings.find_last_where(finding => finding is not none)
+  standing = @findings.filter_map(finding => finding).last()?.name else "pending"
+  (highest, @place, if @status is :thrown_out { "thrown_out" } else { "{standing}" })
+}
+
+type Amendment =
+  | place(Place)
+  | status(Status)
+  | finding(revision: u8, Finding?)
+  | replaced(Returned?)
+
+fn Export.amend_first_part(edit self, amendment: Amendment) {
+  if amendment is :replaced(other) { @parts[0] = other }
+
+  edit part = @parts[0] else return
+  match amendment {
+    :place(place) => part.place = place
+    :status(status) => part.status = status
+    :finding(revision, finding) => part.findings[revision % 3] = finding
+    :replaced(_) => {}
+  }
+}
+
+test "whatever news a part has is issued, and losing what settle has read is a drop" (
+  earlier: Export,
+  amendment: Amendment,
+  later: Export,
+) with scenarios {
+  with_example(() => {
+    // No group has enough samples, so no line changes.
+    change_file("case/contract.json", `"min_samples": 3`, `"min_samples": 4`)
+    var clerk = Clerk {}, today = copy earlier
+    earlier.write()
+    expect clerk.settle() == 0
+
+    today.amend_first_part(amendment)
+    today.write()
+    expect clerk.settle("--dropped {today.dropped_since(earlier).size}") == 0
+    expect (clerk.sent == 1) == (today.parts[0]?.summary() == earlier.parts[0]?.summary())
+
+    for next in [earlier, later] {
+      next.write()
+      listed = run_command("preview case").stdout
+      expect listed.lines().filter_map(line => copy line.strip_prefix("Dropped "))
+        == next.dropped_since(today)
+    }
+  })
+}
+
 // Runs `explain`, and returns its lines from the table's first row on, with single spaces.
 fn explained(arguments: Str = "") -> List<Text> {
   outcome = run_command("explain case {arguments}")

@@ -84,6 +84,12 @@ pub proof fn drops_follow_the_facts(
   claim lost_parts(earlier.parts, next.parts).has(id) == has_lost_part(was, now, id)
 }
 
+// Parts that were never issued are still guarded, if the newest settlement lacks nothing of them.
+pub proof fn a_loss_is_still_a_drop(newest: [Part], unissued: [Part], next: [Part], id: Name) {
+  require lost_parts(unissued, newest).is_empty()
+  claim if lost_parts(unissued, next).has(id) { lost_parts(newest, next).has(id) }
+}
+
 spec fn has_lost_part(was: Facts, now: Facts, id: Name) -> Bool {
   has_lost_verdict = any verdict in was.verdicts {
     verdict.part == id
