@@ -25,6 +25,7 @@ None.
 19. The same facts give the same list of portions, whatever order their rows are in.
 20. Wherever a file is cut short, and whatever the order of its columns, no id, part, market, revision or cost is read in part.
 21. A settlement that has been issued still opens, even if its names would now be refused in a case's files.
+22. Once `settle` succeeds, losing any part or standing verdict that it read is a drop, unless the newest settlement is from a build that kept no parts.
 
 ## Other rules
 - A small group takes its share from all the valid samples in a wider pool, its own and those of large groups included. A group that has enough samples keeps its own share.
@@ -41,12 +42,13 @@ None.
 - A CSV file is refused as cut short if its last row stops, with no line break, in an id, a part, a market or a revision, even in quotes, or in a cost that has fewer than two places. An extra column is ignored here too, even if it has one of those names.
 - A group that has samples and no claims gets no line, but its samples count in pools.
 - Today's contract applies to all claims, so changing it resettles the old ones too.
-- A change to a group's claims or share that moves no money is still issued, as a settlement with no notes.
+- A change to a group's claims or share that moves no money is still issued, as a settlement with no notes. But a change to claims' costs that keeps their group's total isn't issued.
 - An earlier settlement that fails its checks stops `preview`, `portions`, `settle`, `explain` of the next one, and `show` or `explain` of that one or a later one, until its file is restored.
 - A kept settlement is also refused if its contract lacks the market of one of its lines or parts, or if it has only some of its contract and its parts' states.
 - A case with no settlements/ is a new one. If settlements/ is there but can't be listed, or is a link that leads nowhere, `preview`, `portions`, `settle` and `explain` are refused.
 - `--after` and `--billed` are checked after the earlier settlements are read, and before the contract and the CSV files are.
-- A new part, revision or contract that changes no line isn't issued by itself, so it shows in the explanation of the next settlement that is. After a settlement from an earlier build, what that build didn't keep goes uncompared until something else is issued.
+- A settlement is issued, with no notes if none is due, whenever a part is new, or its state or highest revision differs from the newest settlement's. A new contract that changes no line isn't issued by itself, so it shows in the explanation of the next settlement that is.
+- After a settlement from an earlier build, what that build didn't keep goes uncompared until something else is issued. If the build kept parts and the case had none yet, every part is new.
 - `preview` takes no `--dropped`. It shows a control character in a dropped id as U+FFFD, so that each takes one line. `explain` does the same for a part's id and its market.
 - If two runs try to issue the same settlement, one of them is refused.
 - A part's first verdict makes it valid, so that counts under Samples. Verdicts only has the new findings of parts that are valid in both settlements.

@@ -124,7 +124,9 @@ Today's files are compared with the ones that the newest settlement was made fro
 
 `preview` ends with a line for each, such as `Dropped claim C4` or `Dropped part P4`. `settle` is refused unless `--dropped K`, which is 0 if left out, is exactly how many there are. A confirmed drop is issued even if no line changes, so you confirm it only once.
 
-**The loss of a row that no issued settlement has seen isn't noticed.** Settlements from before `--dropped` existed don't keep their parts, so after one of those only claims are compared.
+A new part, or a change to a part's state or highest revision, is issued even if no line changes, so that losing it later is a drop.
+
+**The loss of a row that no successful `settle` has read isn't noticed.** Settlements from before `--dropped` existed don't keep their parts, so after one of those only claims are compared.
 
 ### Failures and speed
 The exit code is 1 if input is refused or a file can't be read or saved, 2 for a wrong command line, and 3 if the report couldn't be printed. It's safe to run `settle` again after a failure, with the same options. If the first run did issue its settlement, the second is refused, and `show` prints the one that you have yet to send out.
@@ -247,7 +249,7 @@ Proved about the list that `Ledger.portions` returns:
 
 Proved about the command:
 - `settle` saves just what `Ledger.settle` returned, and only if it can be recorded after the settlements that were read. The JSON that it writes reads back as the same settlement.
-- If `settle` succeeds without issuing anything, no note was due.
+- If `settle` succeeds without issuing anything, no note was due. The newest settlement then lists every part that was read, at that revision or a higher one, so losing one later is a drop. That's left out if it lists no parts and has no contract, as the earliest builds saved them.
 - A settlement that's issued has the number after `--after`. `--billed` plus its debit notes less its credit notes is exactly what the supplier owes now.
 - Of the claims and parts that the newest settlement's file lists, the next one drops exactly as many as `--dropped` confirms. If you confirm any, and the run succeeds, a settlement is issued.
 - If `--after` and `--billed` agree with settlements/, and `--dropped` is the right count, `settle` is only refused over its files or its facts.
@@ -271,6 +273,7 @@ Checked on every run, for each earlier settlement that's read:
 
 Only tested:
 - Reading the command line, the contract and the CSV files, handing them to the library, and finding and reading the files in settlements/, including one from an earlier build.
+- That a part's new state is issued, and that unchanged files, or a new contract that changes no line, aren't. Telling a build that kept no parts from one that had none to keep.
 - That `preview` makes the same check of your books, and lists the drops in order. That wrong books are refused even if nothing has changed.
 - The printed reports and their totals, the wording of refusals, and the exit codes. An explanation's list of `causes`, and looking up its amounts with `amount` and `total`.
 - That lines are in order of market and month, and that the order of the files' rows makes no difference to a settlement or to the list of portions.

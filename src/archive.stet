@@ -80,6 +80,14 @@ fn read_one(folder: Path, number: Int) -> Settlement {
   }
 }
 
+// Whether an issued settlement is from a build that kept parts. If it has none and no contract,
+// only its file can tell: the earliest builds wrote no list at all, and not an empty one.
+pub fn keeps_parts(folder: Path, issued: Settlement) -> Bool {
+  issued.contract is not none
+    or not issued.parts.is_empty()
+    or json.parse(io.read(path_of(folder, issued.number))).at("parts").has_value()
+}
+
 pub fn add(folder: Path, settlement: Settlement) {
   claim before io.save_new(path, contents, _) {
     path == path_of(folder, settlement.number) and contents == encode(settlement).bytes

@@ -9,6 +9,7 @@ import ./archive
 import ./inputs { CostCell }
 import ./report
 import ./warranty/books { Books }
+import ./warranty/changes
 import ./warranty/drops
 import ./warranty/explanations
 import ./warranty/groups { Group, Name }
@@ -138,6 +139,7 @@ fn settle(folder: Path, options: SettleOptions) -> Text {
     or archive.last_number failed _
     or archive.read failed _
     or next_settlement failed _
+    or archive.keeps_parts failed _
     or archive.add failed _
     or archive.sync failed _
     or (last archive.read returned history
@@ -164,8 +166,12 @@ fn settle(folder: Path, options: SettleOptions) -> Text {
     fail error.other("{refusal}. Run preview to list what's dropped, and confirm it with --dropped")
   }
 
-  // A drop is issued even if no line changes, so that it only has to be confirmed once.
-  if dropped.count() == 0 and history.latest is some(latest) and latest.lines == next.lines {
+  // Even if no line changes, a drop is issued so that it only has to be confirmed once, and news of
+  // a part so that losing it later is a drop.
+  if dropped.count() == 0
+      and history.latest is some(latest)
+      and latest.lines == next.lines
+      and not (changes.has_news(latest.parts, next.parts) and archive.keeps_parts(folder, latest)) {
     archive.sync(folder)
     return "Nothing has changed since settlement {latest.number}.\n"
   }
