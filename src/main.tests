@@ -179,8 +179,28 @@ test "an appeal is settled once, and earlier settlements stay as they were" with
       == CommandResult { stdout: "Nothing has changed since settlement 2.\n" }
     expect run_command("show case 1") == CommandResult { stdout: "Settlement 1\n\n{first_report}" }
     expect run_command("show case 2") == CommandResult { stdout: "Settlement 2\n\n{second_report}" }
-    expect run_command("show case 3")
-      == refused(`"case/settlements/3.json": no such file or folder`)
+    expect run_command("show case 3") == refused("settlement 3 hasn't been issued")
+  })
+}
+
+test "show tells a settlement that hasn't been issued from one that's missing" with scenarios {
+  with_example(() => {
+    expect run_command("show case 1") == refused("settlement 1 hasn't been issued")
+    settle_and_appeal()
+    expect run_command("show case 9") == refused("settlement 9 hasn't been issued")
+
+    expect run_command(issue_second).exit_code == 0
+    io.remove("case/settlements/1.json")
+    expect run_command("show case 2")
+      == refused(`"case/settlements/1.json": no such file or folder`)
+  })
+}
+
+test "a settlement is still shown from a folder that can't be listed" with scenarios {
+  with_example(() => {
+    first = run_command(issue_first)
+    file_details.chmod("case/settlements", 0o300)
+    expect run_command("show case 1") == first and first.exit_code == 0
   })
 }
 
