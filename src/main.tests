@@ -196,6 +196,38 @@ test "show tells a settlement that hasn't been issued from one that's missing" w
   })
 }
 
+test "whichever settlements are left, a file is only called missing if a later one is there"
+    with scenarios {
+  with_example(() => {
+    settle_and_appeal()
+    expect run_command(issue_second).exit_code == 0
+    add_row("verdicts.csv", "P1,2,supplier")
+    expect run_command("settle case --after 2 --billed 807.36").exit_code == 0
+
+    var lost = List<Int>(), highest = 0
+    for number in 1..=3 {
+      if each(false, true) {
+        io.remove("case/settlements/{number}.json")
+        lost.push(number)
+      } else {
+        highest = number
+      }
+    }
+
+    command = each("show", "explain")
+    for number in 1..=5 {
+      outcome = run_command("{command} case {number}")
+      if number > highest {
+        expect outcome == refused("settlement {number} hasn't been issued")
+      } else if lost.first() is some(first) and first <= number {
+        expect outcome == refused("\"case/settlements/{first}.json\": no such file or folder")
+      } else {
+        expect outcome.exit_code == 0 and outcome.stdout.starts_with("Settlement {number}")
+      }
+    }
+  })
+}
+
 test "a settlement is still shown from a folder that can't be listed" with scenarios {
   with_example(() => {
     first = run_command(issue_first)
