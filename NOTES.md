@@ -46,6 +46,7 @@ None.
 - An earlier settlement that fails its checks stops `preview`, `portions`, `settle`, `explain` of the next one, and `show` or `explain` of that one or a later one, until its file is restored.
 - A kept settlement is also refused if its contract lacks the market of one of its lines or parts, or if it has only some of its contract and its parts' states.
 - A case with no settlements/ is a new one. If settlements/ is there but can't be listed, or is a link that leads nowhere, `preview`, `portions`, `settle` and `explain` are refused.
+- `show` and `explain` say that a settlement hasn't been issued if its number is above the highest in settlements/. If that folder can't be listed, `show` just tries to read the files.
 - `--after` and `--billed` are checked after the earlier settlements are read, and before the contract and the CSV files are.
 - A settlement is issued, with no notes if none is due, whenever a part is new, or its state or highest revision differs from the newest settlement's. A new contract that changes no line isn't issued by itself, so it shows in the explanation of the next settlement that is.
 - After a settlement from an earlier build, what that build didn't keep goes uncompared until something else is issued. If the build kept parts and the case had none yet, every part is new.

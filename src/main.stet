@@ -181,6 +181,10 @@ fn settle(folder: Path, options: SettleOptions) -> Text {
 }
 
 fn show(folder: Path, number: Number) -> Text {
+  // A folder that can't be listed may still have files that can be read.
+  is_issued = (number <= archive.last_number(folder)) catch io.Error(_) { true }
+  if not is_issued { fail archive.NotIssued { number } }
+
   describe_issued(archive.read(folder, number).latest else panic("at least one was read"))
 }
 
