@@ -49,6 +49,12 @@ A case's folder has four files, as [example/](example) does. **They hold everyth
 
 A pooling step has an `area` (`market`, `region` or `all_markets`) and a calendar `period` (`month`, `quarter`, `half_year`, `year` or `all_months`).
 
+End each CSV file with a line break, or it may be refused as cut short. The files have these limits:
+- A cut between rows, a stray quote in an ignored column, or a cost's comma before a named extra column can go unnoticed.
+- Any year is accepted, and a `fallback_percent` of 0.4 means 0.4%.
+- The case mustn't change during a run, or a mixture of old and new files may be settled.
+- A file that's a link to outside its case is refused.
+
 ### Explaining the notes
 `explain CASE N` compares settlement N with the one before it, or the first with nothing, and reads only settlements/. `explain CASE` explains what `preview` would show. Neither saves anything. For the settlement above, `tmp/main explain tmp/case 2` prints:
 
@@ -112,6 +118,8 @@ The rows are in order of market, month, and id as text. Ids and markets are unch
 
 **A group's rows add up exactly to its line in the settlement,** so a row can be a cent away from what you'd get by rounding that claim alone. The supplier's portions are rounded down, and the cents that are left go to the claims that lost the most, or to the first ids in a tie. At a share of a half, four claims of 100.01 give the supplier 50.01, 50.01, 50.00 and 50.00, which is the 200.02 that it's billed. Adding or changing a claim can therefore move a cent in another row of its group.
 
+If claims' costs change and their group's total doesn't, the portions change although `settle` issues nothing.
+
 ### Agreeing with your books
 `settle` always needs `--after N --billed AMOUNT`. N is the last settlement that you sent out, or 0. AMOUNT is all your debit notes less all your credit notes so far, written as a cost is. **Take both from what you sent out, and never from the folder** or from a refusal's message, or the folder is only compared with itself.
 
@@ -122,7 +130,7 @@ Today's files are compared with the ones that the newest settlement was made fro
 - A claim is dropped if its id is gone. A new cost, market or month is no drop.
 - A part, valid or not, is dropped if it's gone from samples.csv, or if it had a verdict and now has none with that highest revision or a higher one. Throwing a sample out is no drop.
 
-`preview` ends with a line for each, such as `Dropped claim C4` or `Dropped part P4`. `settle` is refused unless `--dropped K`, which is 0 if left out, is exactly how many there are. A confirmed drop is issued even if no line changes, so you confirm it only once.
+`preview` ends with a line for each, such as `Dropped claim C4` or `Dropped part P4`. `settle` is refused unless `--dropped K`, which is 0 if left out, is exactly how many there are. It confirms only a count, and not which ones. A confirmed drop is issued even if no line changes, so you confirm it only once.
 
 A new part, or a change to a part's state or highest revision, is issued even if no line changes, so that losing it later is a drop.
 
@@ -272,7 +280,7 @@ Checked on every run, for each earlier settlement that's read:
 - Changing the shares of a settlement from an earlier build, or of one that's made to look like it by removing its contract and all its parts' states.
 
 Only tested:
-- Reading the command line, the contract and the CSV files, handing them to the library, and finding and reading the files in settlements/, including one from an earlier build.
+- Reading the command line, the contract and the CSV files, handing them to the library, and finding and reading the files in settlements/, including one from an earlier build. That covers refusing a file that's cut short, text under a blank heading, and a name with an unseen character at one end.
 - That a part's new state is issued, and that unchanged files, or a new contract that changes no line, aren't. Telling a build that kept no parts from one that had none to keep.
 - That `preview` makes the same check of your books, and lists the drops in order. That wrong books are refused even if nothing has changed.
 - The printed reports and their totals, the wording of refusals, and the exit codes. An explanation's list of `causes`, and looking up its amounts with `amount` and `total`.

@@ -1,4 +1,5 @@
 # Reviews
+Since these reviews, the bug of a file that's cut short has been fixed, and so have gaps 1, 2, 10 and 12. The other findings stand.
 
 ## 2027-01-08, at bc91dd7
 One bug, which takes an unusual file. None was found in the library or in the list of portions.
