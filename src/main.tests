@@ -1428,6 +1428,10 @@ test "an appeal that was cut short isn't given to another part" with scenarios {
     cut_off("verdicts.csv", 2)
     expect_all_refuse(cut_short("verdicts.csv", "part"))
     expect run_command("show case 1") == first
+
+    write_file("case/verdicts.csv", io.read_text("case/verdicts.csv") + "0\n")
+    expect settle_in_brief("--after 1 --billed 1225.25")
+      == "Settlement 2: There are no debit or credit notes."
   })
 }
 
