@@ -20,17 +20,20 @@ fn with_example(scene: fn()) {
   })
 }
 
-fn change_file(path: Str, from: Str, to: Str) {
-  text = read_file(path) else panic("the file should exist")
+// Here and in the other helpers, `name` is a file's path inside case/.
+fn text_of(name: Str) -> Text { read_file("case/{name}") else panic("the file should exist") }
+
+fn change_file(name: Str, from: Str, to: Str) {
+  text = text_of(name)
   expect text.contains(from)
-  write_file(path, text.replace(from, to))
+  write_file("case/{name}", text.replace(from, to))
 }
 
 fn add_row(name: Str, row: Str) { io.append_lines("case/{name}", "{row}\n") }
 
 // Removes every row whose first cells are these.
 fn remove_rows(name: Str, cells: Str) {
-  rows = io.read_text("case/{name}").lines().filter(row => not row.starts_with("{cells},"))
+  rows = text_of(name).lines().filter(row => not row.starts_with("{cells},"))
   write_file("case/{name}", rows.join("\n") + "\n")
 }
 
@@ -64,8 +67,8 @@ test "preview prints the shares and the notes" with scenarios {
 }
 
 fn preview_changed(name: Str, from: Str, to: Str) -> CommandResult {
-  original = read_file("case/{name}") else panic("the file should exist")
-  change_file("case/{name}", from, to)
+  original = text_of(name)
+  change_file(name, from, to)
   outcome = run_command("preview case")
   write_file("case/{name}", original)
   outcome
@@ -98,10 +101,9 @@ test "a cost with a point between its thousands isn't taken for a small one" wit
 test "claims that were cut short inside a cost aren't settled" with scenarios {
   with_example(() => {
     expect run_command(issue_first).exit_code == 0
-    change_file("case/claims.csv", "1000.00\n", "100")
-    expect run_command(issue_second)
-      == refused("claims.csv: the last cost may have been cut short. If it's whole, end its line")
-    expect read_file("case/settlements/2.json") is none
+    change_file("claims.csv", "1000.00\n", "100")
+    expect run_command(issue_second) == refused(cut_short("claims.csv", "cost"))
+    expect not io.exists("case/settlements/2.json")
   })
 }
 
@@ -118,7 +120,7 @@ test "a refusal names the part or the group that's at fault" with scenarios {
 
 test "columns are found by name, and extra ones are ignored" with scenarios {
   with_example(() => {
-    claims = read_file("case/claims.csv") else panic("the file should exist")
+    claims = text_of("claims.csv")
     rows = claims.lines().map(row => "dealer, {row.split(',').list().reversed().join(" , ")}\r\n")
     write_file("case/claims.csv", rows.join(""))
     expect run_command(issue_first) == CommandResult { stdout: "Settlement 1\n\n{first_report}" }
@@ -163,10 +165,14 @@ const second_report = """
 
   """
 
+fn throw_out_p3() {
+  change_file("samples.csv", "P3,DE,2026-01,accepted", "P3,DE,2026-01,thrown_out")
+}
+
 fn settle_and_appeal() {
   expect run_command(issue_first) == CommandResult { stdout: "Settlement 1\n\n{first_report}" }
-  change_file("case/samples.csv", "P3,DE,2026-01,accepted", "P3,DE,2026-01,thrown_out")
-  change_file("case/verdicts.csv", "P5,", "P4,2,carmaker\nP5,")
+  throw_out_p3()
+  change_file("verdicts.csv", "P5,", "P4,2,carmaker\nP5,")
 }
 
 test "an appeal is settled once, and earlier settlements stay as they were" with scenarios {
@@ -175,8 +181,7 @@ test "an appeal is settled once, and earlier settlements stay as they were" with
     expect run_command("preview case")
       == CommandResult { stdout: "Preview of settlement 2, not issued\n\n{second_report}" }
     expect run_command(issue_second) == CommandResult { stdout: "Settlement 2\n\n{second_report}" }
-    expect run_command("settle case --after 2 --billed 807.36")
-      == CommandResult { stdout: "Nothing has changed since settlement 2.\n" }
+    expect run_command("settle case --after 2 --billed 807.36") == unchanged_since(2)
     expect run_command("show case 1") == CommandResult { stdout: "Settlement 1\n\n{first_report}" }
     expect run_command("show case 2") == CommandResult { stdout: "Settlement 2\n\n{second_report}" }
     expect run_command("show case 3") == refused("settlement 3 hasn't been issued")
@@ -246,8 +251,7 @@ test "a settlement that an earlier build issued is still accepted" with scenario
   with_example(() => {
     write_file("case/settlements/1.json", each(first_settlement, first_with_parts))
     expect run_command("show case 1") == CommandResult { stdout: "Settlement 1\n\n{first_report}" }
-    expect run_command(issue_second)
-      == CommandResult { stdout: "Nothing has changed since settlement 1.\n" }
+    expect run_command(issue_second) == unchanged_since(1)
   })
 }
 
@@ -262,7 +266,7 @@ fn settle_in_brief(options: Str) -> Text {
 test "the report nets one group's debit against another's credit" with scenarios {
   with_example(() => {
     expect run_command(issue_first).exit_code == 0
-    change_file("case/claims.csv", "C1,DE,2026-01", "C1,DE,2026-02")
+    change_file("claims.csv", "C1,DE,2026-01", "C1,DE,2026-02")
     expect run_command(issue_second).stdout.ends_with("""
       DE 2026-01  credit  333.33
       DE 2026-02  debit   125.00
@@ -276,14 +280,14 @@ test "the report nets one group's debit against another's credit" with scenarios
 test "the largest total is debited and credited, and a cent more is refused" with scenarios {
   with_example(() => {
     largest = "92233720368547758.07"
-    change_file("case/contract.json", "40", "100")
+    change_file("contract.json", "40", "100")
     write_file("case/claims.csv", "id,market,month,cost\nC1,US,9999-12,{largest}\n")
     expect preview_changed("claims.csv", "C1", "C2,DE,2026-01,0.01\nC1")
       == refused("the claim costs add up to more than an amount can hold")
     expect settle_in_brief("--after 0 --billed 0") == "Settlement 1: The supplier pays {largest}."
     expect explained("1")[1] == "Total {largest} 0.00 0.00 0.00 {largest}"
 
-    change_file("case/claims.csv", "9999-12", "0000-01")
+    change_file("claims.csv", "9999-12", "0000-01")
     expect settle_in_brief("--after 1 --billed {largest}")
       == "Settlement 2: The supplier pays 0.00."
     expect explained("2").last() == "Total 0.00 0.00 0.00 0.00 0.00"
@@ -310,45 +314,50 @@ test "settlement 10 counts as later than 9, and other files are ignored" with sc
 test "a change that moves no money is still put on record" with scenarios {
   with_example(() => {
     expect run_command(issue_first).exit_code == 0
-    change_file("case/claims.csv", "C1", "C9")
+    change_file("claims.csv", "C1", "C9")
     report = run_command("{issue_second} --dropped 1").stdout
     expect report.starts_with("Settlement 2\n")
       and report.ends_with("There are no debit or credit notes.\n")
   })
 }
 
+fn expect_first_is_inconsistent() {
+  expect_all_refuse("settlement 1 doesn't add up, or doesn't follow from the ones before it", [
+    "show case 1", "explain case 1",
+  ])
+}
+
 test "nothing is issued on top of a settlement that was edited" with scenarios {
   with_example(() => {
     settle_and_appeal()
-    change_file("case/settlements/1.json", `"amount": 600.00`, `"amount": 60.00`)
-    expect run_command(issue_second)
-      == refused("settlement 1 doesn't add up, or doesn't follow from the ones before it")
-    expect read_file("case/settlements/2.json") is none
+    change_file("settlements/1.json", `"amount": 600.00`, `"amount": 60.00`)
+    expect_first_is_inconsistent()
   })
 }
 
 test "every command refuses an earlier settlement that has a claim in two groups" with scenarios {
   with_example(() => {
     expect run_command(issue_first).exit_code == 0
-    change_file("case/settlements/1.json", `"C2"`, `"C3"`)
-    for command in ["show case 1", "preview case", issue_second, "portions case"] {
-      expect run_command(command)
-        == refused("settlement 1 doesn't add up, or doesn't follow from the ones before it")
-    }
-
-    expect read_file("case/settlements/2.json") is none
+    change_file("settlements/1.json", `"C2"`, `"C3"`)
+    expect_first_is_inconsistent()
   })
+}
+
+// Tampers with a settlement that was issued.
+fn edit_settlement(number: Int, change: fn(edit Settlement)) {
+  var settlement = json.decode_saved<Settlement>(text_of("settlements/{number}.json"))
+  change(edit settlement)
+  write_file("case/settlements/{number}.json", json.encode(settlement))
 }
 
 // Gives one of the first settlement's lines another share, with the portions and the note to match.
 fn change_share(at: Int, basis: Basis) {
-  path = "case/settlements/1.json"
-  var settlement = json.decode_saved<Settlement>(read_file(path) else panic("it should exist"))
-  edit line = settlement.lines[at]
-  line.basis = basis
-  line.portions = basis.share().split(line.cost)
-  settlement.notes[at].amount = line.portions.supplier
-  write_file(path, json.encode(settlement))
+  edit_settlement(1, settlement => {
+    edit line = settlement.lines[at]
+    line.basis = basis
+    line.portions = basis.share().split(line.cost)
+    settlement.notes[at].amount = line.portions.supplier
+  })
 }
 
 test "every command refuses shares that were edited, even if their total is kept" with scenarios {
@@ -356,17 +365,7 @@ test "every command refuses shares that were edited, even if their total is kept
     expect run_command(issue_first).exit_code == 0
     change_share(1, :own(Tally { valid: 4, supplier_faults: 2 }))
     change_share(3, :fallback(30))
-    for command in [
-      "show case 1",
-      "preview case",
-      issue_second,
-      "explain case 1",
-      "explain case",
-      "portions case",
-    ] {
-      expect run_command(command)
-        == refused("settlement 1 doesn't add up, or doesn't follow from the ones before it")
-    }
+    expect_first_is_inconsistent()
   })
 }
 
@@ -398,9 +397,7 @@ test "a case whose settlements can't be listed is never taken for a new one" wit
       }
     }
 
-    outcome = run_command(
-      each("preview case", issue_first, "explain case", "explain case 1", "portions case")
-    )
+    outcome = run_command(each(commands_for_next(issue_first) + ["explain case 1"]))
     expect outcome.exit_code == 1 and outcome.stdout.is_empty()
     expect outcome.stderr.starts_with(`warranty: "case/settlements": `)
   })
@@ -415,7 +412,7 @@ test "nothing is issued on top of a settlement that was copied or cut short" wit
     write_file("case/settlements/2.json", first_settlement[..100])
     expect run_command(issue_second)
       == refused("settlements/2.json: must be JSON, but ends too soon")
-    expect read_file("case/settlements/3.json") is none
+    expect not io.exists("case/settlements/3.json")
   })
 }
 
@@ -471,8 +468,7 @@ test "the number and the amount both have to agree, even if nothing has changed"
   with_example(() => {
     expect run_command(issue_first) == CommandResult { stdout: "Settlement 1\n\n{first_report}" }
     expect run_command(issue_first) == books_differ(0, 0, 1, 1225.25)
-    expect run_command(issue_second)
-      == CommandResult { stdout: "Nothing has changed since settlement 1.\n" }
+    expect run_command(issue_second) == unchanged_since(1)
     expect run_command("settle case --after 1 --billed 1225.24")
       == books_differ(1, 1225.24, 1, 1225.25)
     expect run_command("settle case --after 2 --billed 1225.25")
@@ -501,11 +497,10 @@ test "preview checks the books too, if it's given them" with scenarios {
 
 // Takes a group's line and its note out of a settlement that was issued.
 fn remove_group(number: Int, group: Str) {
-  path = "case/settlements/{number}.json"
-  var settlement = json.decode_saved<Settlement>(read_file(path) else panic("it should exist"))
-  settlement.lines.retain(line => "{line.group}" != group)
-  settlement.notes.retain(note => "{note.group}" != group)
-  write_file(path, json.encode(settlement))
+  edit_settlement(number, settlement => {
+    settlement.lines.retain(line => "{line.group}" != group)
+    settlement.notes.retain(note => "{note.group}" != group)
+  })
 }
 
 test "a settlement that was deleted isn't billed again" with scenarios {
@@ -513,7 +508,7 @@ test "a settlement that was deleted isn't billed again" with scenarios {
     expect run_command(issue_first).exit_code == 0
     io.remove("case/settlements/1.json")
     expect run_command(issue_second) == books_differ(1, 1225.25, 0, 0)
-    expect read_file("case/settlements/1.json") is none
+    expect not io.exists("case/settlements/1.json")
   })
 }
 
@@ -522,7 +517,7 @@ test "a group that was taken out of a settlement isn't billed again" with scenar
     expect run_command(issue_first).exit_code == 0
     remove_group(1, "DE 2026-01")
     expect run_command(issue_second) == books_differ(1, 1225.25, 1, 625.25)
-    expect read_file("case/settlements/2.json") is none
+    expect not io.exists("case/settlements/2.json")
   })
 }
 
@@ -631,7 +626,7 @@ test "claims that were lost aren't credited until they're confirmed" with scenar
     expect run_command(issue_second) == unconfirmed(2, 0, 0)
     expect run_command("{issue_second} --dropped 1") == unconfirmed(2, 0, 1)
     expect run_command("{issue_second} --dropped 3") == unconfirmed(2, 0, 3)
-    expect read_file("case/settlements/2.json") is none
+    expect not io.exists("case/settlements/2.json")
 
     expect run_command("{issue_second} --dropped 2").stdout.ends_with("""
       FR 2026-01  credit  125.25
@@ -641,8 +636,7 @@ test "claims that were lost aren't credited until they're confirmed" with scenar
 
       """)
 
-    expect run_command("settle case --after 2 --billed 700")
-      == CommandResult { stdout: "Nothing has changed since settlement 2.\n" }
+    expect run_command("settle case --after 2 --billed 700") == unchanged_since(2)
     expect run_command("settle case --after 2 --billed 700 --dropped 2") == unconfirmed(0, 0, 2)
   })
 }
@@ -653,7 +647,7 @@ test "an appeal that was lost doesn't revive the verdict that it overturned" wit
     remove_rows("verdicts.csv", "P4,2")
     expect run_command("preview case").stdout.ends_with(".\n\nDropped part P4\n")
     expect run_command("settle case --after 2 --billed 1093.94") == unconfirmed(0, 1, 0)
-    expect read_file("case/settlements/3.json") is none
+    expect not io.exists("case/settlements/3.json")
 
     expect settle_in_brief("--after 2 --billed 1093.94 --dropped 1")
       == "Settlement 3: The supplier pays 131.31."
@@ -663,9 +657,9 @@ test "an appeal that was lost doesn't revive the verdict that it overturned" wit
 test "a replaced verdict, a thrown-out sample and a corrected claim aren't drops" with scenarios {
   with_example(() => {
     expect run_command(issue_first).exit_code == 0
-    change_file("case/verdicts.csv", "P4,1,supplier", "P4,2,carmaker")
-    change_file("case/samples.csv", "P3,DE,2026-01,accepted", "P3,DE,2026-01,thrown_out")
-    change_file("case/claims.csv", "C3,DE,2026-02,400.00", "C3,DE,2026-01,300.00")
+    change_file("verdicts.csv", "P4,1,supplier", "P4,2,carmaker")
+    throw_out_p3()
+    change_file("claims.csv", "C3,DE,2026-02,400.00", "C3,DE,2026-01,300.00")
     expect run_command(issue_second).stdout.ends_with("""
       DE 2026-01  credit  200.00
       DE 2026-02  credit  100.00
@@ -685,8 +679,7 @@ test "a drop that changes no line is issued, so that it's confirmed only once" w
     expect run_command(issue_second) == unconfirmed(0, 1, 0)
     expect settle_in_brief("--after 1 --billed 1225.25 --dropped 1")
       == "Settlement 2: There are no debit or credit notes."
-    expect run_command("settle case --after 2 --billed 1225.25")
-      == CommandResult { stdout: "Nothing has changed since settlement 2.\n" }
+    expect run_command("settle case --after 2 --billed 1225.25") == unchanged_since(2)
   })
 }
 
@@ -718,7 +711,7 @@ test "a new part or revision that changes no line is issued, but a new contract 
     with scenarios {
   with_example(() => {
     expect run_command(issue_first).exit_code == 0
-    change_file("case/contract.json", `"US":`, `"CA": "America", "US":`)
+    change_file("contract.json", `"US":`, `"CA": "America", "US":`)
     expect run_command(issue_second) == unchanged_since(1)
 
     add_row("samples.csv", "P9,US,2026-03,accepted")
@@ -736,8 +729,8 @@ test "new costs that keep their group's total aren't issued, though the portions
     with scenarios {
   with_example(() => {
     expect run_command(issue_first).exit_code == 0
-    change_file("case/claims.csv", "C1,DE,2026-01,500.00", "C1,DE,2026-01,100.00")
-    change_file("case/claims.csv", "C2,DE,2026-01,400.00", "C2,DE,2026-01,800.00")
+    change_file("claims.csv", "C1,DE,2026-01,500.00", "C1,DE,2026-01,100.00")
+    change_file("claims.csv", "C2,DE,2026-01,400.00", "C2,DE,2026-01,800.00")
     expect run_command(issue_second) == unchanged_since(1)
     expect run_command("portions case").stdout.lines()[1] == "C1,DE,2026-01,100.00,66.67,33.33"
   })
@@ -756,7 +749,7 @@ test "after an earlier build's settlement, just what that build kept is compared
     match news {
       :part => add_row("samples.csv", "P9,US,2026-03,accepted")
       :revision => add_row("verdicts.csv", "P4,2,supplier")
-      :state => change_file("case/verdicts.csv", "no_fault_found", "carmaker")
+      :state => change_file("verdicts.csv", "no_fault_found", "carmaker")
     }
 
     if keeps_parts and news is not :state {
@@ -825,9 +818,9 @@ test "any other refusal comes before the one for drops" with scenarios {
 
 test "a dropped id takes one line, whatever it holds" with scenarios {
   with_example(() => {
-    change_file("case/claims.csv", "C1", "\"C 1\nü\"")
+    change_file("claims.csv", "C1", "\"C 1\nü\"")
     expect run_command(issue_first).exit_code == 0
-    change_file("case/claims.csv", "\"C 1\nü\"", "C1")
+    change_file("claims.csv", "\"C 1\nü\"", "C1")
     expect run_command("preview case").stdout.ends_with(".\n\nDropped claim C 1\u{fffd}ü\n")
   })
 }
@@ -873,6 +866,11 @@ fn Export.dropped_since(self, earlier: Export) -> List<Text> {
   dropped.sorted()
 }
 
+// Returns what `preview` lists as dropped, such as "claim C4".
+fn previewed_drops() -> List<Text> {
+  run_command("preview case").stdout.lines().filter_map(line => copy line.strip_prefix("Dropped "))
+}
+
 test "whatever the files change to, no drop is settled unless it's confirmed" (
   earlier: Export,
   today: Export,
@@ -884,8 +882,7 @@ test "whatever the files change to, no drop is settled unless it's confirmed" (
 
     today.write()
     dropped = today.dropped_since(earlier)
-    listed = run_command("preview case").stdout
-    expect listed.lines().filter_map(line => copy line.strip_prefix("Dropped ")) == dropped
+    expect previewed_drops() == dropped
     expect clerk.settle("--dropped {dropped.size + 1}") == 1
     if not dropped.is_empty() {
       expect clerk.settle() == 1 and archive.last_number("case") == 1
@@ -928,7 +925,7 @@ test "whatever news a part has is issued, and losing what settle has read is a d
 ) with scenarios {
   with_example(() => {
     // No group has enough samples, so no line changes.
-    change_file("case/contract.json", `"min_samples": 3`, `"min_samples": 4`)
+    change_file("contract.json", `"min_samples": 3`, `"min_samples": 4`)
     var clerk = Clerk {}, today = copy earlier
     earlier.write()
     expect clerk.settle() == 0
@@ -940,9 +937,7 @@ test "whatever news a part has is issued, and losing what settle has read is a d
 
     for next in [earlier, later] {
       next.write()
-      listed = run_command("preview case").stdout
-      expect listed.lines().filter_map(line => copy line.strip_prefix("Dropped "))
-        == next.dropped_since(today)
+      expect previewed_drops() == next.dropped_since(today)
     }
   })
 }
@@ -1019,8 +1014,8 @@ test "only a settlement that was issued, or that preview would show, is explaine
 
 fn add_claim_and_renegotiate() {
   add_row("claims.csv", "C6,DE,2026-01,100.01")
-  change_file("case/contract.json", `"min_samples": 3`, `"min_samples": 5`)
-  change_file("case/contract.json", `"fallback_percent": 40`, `"fallback_percent": 50`)
+  change_file("contract.json", `"min_samples": 3`, `"min_samples": 5`)
+  change_file("contract.json", `"fallback_percent": 40`, `"fallback_percent": 50`)
 }
 
 test "each of the four causes gets its own amount" with scenarios {
@@ -1060,7 +1055,7 @@ test "a group has a row if any amount isn't zero, even if they cancel" with scen
 test "a group with a line in only one settlement has its whole amount under Claims" with scenarios {
   with_example(() => {
     expect run_command(issue_first).exit_code == 0
-    change_file("case/claims.csv", "C4,FR,2026-01", "C4,FR,2026-02")
+    change_file("claims.csv", "C4,FR,2026-01", "C4,FR,2026-02")
     add_row("verdicts.csv", "P4,2,carmaker")
     add_row("samples.csv", "P10,US,2026-03,accepted")
     expect explained() == [
@@ -1097,8 +1092,8 @@ test "where the earlier contract gives no share, the previous step's stands" wit
     )
     expect settle_in_brief("--after 0 --billed 0") == "Settlement 1: The supplier pays 775.25."
 
-    change_file("case/samples.csv", "P3,DE,2026-01,accepted", "P3,DE,2026-01,thrown_out")
-    change_file("case/contract.json", `"FR":`, `"IT": "Europe", "FR":`)
+    throw_out_p3()
+    change_file("contract.json", `"FR":`, `"IT": "Europe", "FR":`)
     add_row("samples.csv", "P9,IT,2026-01,accepted")
     add_row("verdicts.csv", "P9,1,supplier")
     expect explained() == [
@@ -1156,10 +1151,10 @@ test "next to an earlier build's settlement, the last three causes are one" with
 
 test "a changed part takes one line, whatever its id and its market hold" with scenarios {
   with_example(() => {
-    change_file("case/contract.json", `"FR":`, `"I\tT": "Asia", "FR":`)
+    change_file("contract.json", `"FR":`, `"I\tT": "Asia", "FR":`)
     add_row("samples.csv", "\"P 9\nü\",I\tT,2026-01,accepted")
     expect run_command(issue_first).exit_code == 0
-    change_file("case/samples.csv", "\"P 9\nü\",I\tT,2026-01,accepted\n", "")
+    change_file("samples.csv", "\"P 9\nü\",I\tT,2026-01,accepted\n", "")
     expect explained()[1..] == ["", "Part P 9\u{fffd}ü: I\u{fffd}T 2026-01 pending -> absent"]
   })
 }
@@ -1199,8 +1194,8 @@ test "one group is shown step by step, with the changed parts that count in it" 
 test "a group's month is its last word, and a malformed one is a wrong command line"
     with scenarios {
   with_example(() => {
-    change_file("case/contract.json", `"US"`, `"U\tS 2026-01"`)
-    change_file("case/claims.csv", "US", "U\tS 2026-01")
+    change_file("contract.json", `"US"`, `"U\tS 2026-01"`)
+    change_file("claims.csv", "US", "U\tS 2026-01")
     expect run_command("explain case --group \"U\tS 2026-01 2026-03\"").stdout == """
       Preview of settlement 1 explained for U\u{fffd}S 2026-01 2026-03
 
@@ -1231,17 +1226,16 @@ test "whatever the files change to, a settlement keeps the explanation that its 
   exports: [Export; 2],
 ) with scenarios {
   with_example(() => {
-    change_file("case/contract.json", `"min_samples": 3`, `"min_samples": 2`)
+    change_file("contract.json", `"min_samples": 3`, `"min_samples": 2`)
     var clerk = Clerk {}, previewed = List<List<Text>>()
     for export in exports {
       export.write()
       shown = all_explanations("")
       expect shown[0].starts_with("Settlement {clerk.sent + 1} explained\n")
 
-      dropped = run_command("preview case").stdout.count("\nDropped ")
-      expect clerk.settle("--dropped {dropped}") == 0
+      expect clerk.settle("--dropped {previewed_drops().size}") == 0
       if clerk.sent > previewed.size { previewed.push(shown) }
-      change_file("case/contract.json", `"FR": "Europe`, `"FR": "Europe, west`)
+      change_file("contract.json", `"FR": "Europe`, `"FR": "Europe, west`)
     }
 
     expect List.filled_by(clerk.sent, at => all_explanations("{at + 1}")) == previewed
@@ -1289,7 +1283,7 @@ test "portions follow today's files, whether or not they've been settled" with s
 }
 
 fn reverse_rows(name: Str) {
-  text = io.read_text("case/{name}")
+  text = text_of(name)
   lines = text.lines()
   write_file("case/{name}", "{lines[0]}\n{lines[1..].reversed().join("\n")}\n")
 }
@@ -1321,7 +1315,7 @@ test "portions are in order of market, month and id, whatever order the rows are
 test "a name is printed unchanged, and only quoted for a comma, a quote or a line break"
     with scenarios {
   with_example(() => {
-    change_file("case/contract.json", `"US"`, `"U,S"`)
+    change_file("contract.json", `"US"`, `"U,S"`)
     cells = [
       "007",
       "=1+1",
@@ -1366,8 +1360,8 @@ test "portions is refused just as preview is, for one fault or for two" with sce
           expect run_command(issue_first).exit_code == 0
           write_file("case/settlements/1.json", "")
         }
-        :no_fallback => change_file("case/contract.json", ",\n  \"fallback_percent\": 40", "")
-        :misspelled_term => change_file("case/contract.json", "pooling", "pools")
+        :no_fallback => change_file("contract.json", ",\n  \"fallback_percent\": 40", "")
+        :misspelled_term => change_file("contract.json", "pooling", "pools")
         :repeated_claim => add_row("claims.csv", "C1,DE,2026-01,500.00")
         :negative_cost => add_row("claims.csv", "C6,DE,2026-01,-1.00")
       }
@@ -1388,11 +1382,15 @@ test "portions takes no number and no options" with scenarios {
   })
 }
 
-// Every command that reads today's files has to give this refusal, and issue nothing.
-fn expect_all_refuse(message: Str) {
+// The commands that work out the next settlement, from today's files.
+fn commands_for_next(settle: Str) -> List<Text> {
+  [settle, "preview case", "portions case", "explain case"]
+}
+
+// Those commands, and any `others`, have to give this refusal and issue nothing.
+fn expect_all_refuse(message: Str, others: [Text] = []) {
   issued = archive.last_number("case")
-  settle_next = if issued == 0 { issue_first } else { issue_second }
-  for command in [settle_next, "preview case", "portions case", "explain case"] {
+  for command in commands_for_next(if issued == 0 { issue_first } else { issue_second }) + others {
     expect run_command(command) == refused(message)
   }
 
@@ -1404,7 +1402,7 @@ fn expect_bill(total: Str) {
 }
 
 fn cut_off(name: Str, bytes: Int) {
-  text = io.read_text("case/{name}")
+  text = text_of(name)
   write_file("case/{name}", text.first_bytes(text.size - bytes))
 }
 
@@ -1415,7 +1413,7 @@ fn cut_short(name: Str, column: Str) -> Text {
 test "an appeal that was cut short isn't given to another part" with scenarios {
   with_example(() => {
     add_row("samples.csv", "P10,US,2026-03,accepted")
-    rows = io.read_text("case/verdicts.csv").lines().map(row => {
+    rows = text_of("verdicts.csv").lines().map(row => {
       (part, some(rest)) = row.cut(',') else panic("a row has several cells")
       "{rest},{part}\n"
     })
@@ -1429,7 +1427,7 @@ test "an appeal that was cut short isn't given to another part" with scenarios {
     expect_all_refuse(cut_short("verdicts.csv", "part"))
     expect run_command("show case 1") == first
 
-    write_file("case/verdicts.csv", io.read_text("case/verdicts.csv") + "0\n")
+    write_file("case/verdicts.csv", text_of("verdicts.csv") + "0\n")
     expect settle_in_brief("--after 1 --billed 1225.25")
       == "Settlement 2: There are no debit or credit notes."
   })
@@ -1437,7 +1435,7 @@ test "an appeal that was cut short isn't given to another part" with scenarios {
 
 test "a file that stops in its last market, id or revision is refused" with scenarios {
   with_example(() => {
-    change_file("case/contract.json", `"US":`, `"DE2": "America", "US":`)
+    change_file("contract.json", `"US":`, `"DE2": "America", "US":`)
     write_file("case/claims.csv", "id,month,cost,market\nC1,2026-01,900.00,DE2\n")
     expect_bill("360.00")
     for _ in 0..2 {
@@ -1463,11 +1461,11 @@ test "the example needs no final line breaks" with scenarios {
 
 test "a cost with a comma isn't billed in part if every line ends in a comma" with scenarios {
   with_example(() => {
-    change_file("case/claims.csv", "\n", ",\n")
+    change_file("claims.csv", "\n", ",\n")
     add_row("claims.csv", "C6,US,2026-03,1,250.50")
     expect_all_refuse("claims.csv: a cell has text under a blank heading, on line 7")
 
-    change_file("case/claims.csv", "2026-03,1,250.50", "2026-03,1250.50,")
+    change_file("claims.csv", "2026-03,1,250.50", "2026-03,1250.50,")
     expect_bill("1725.45")
   })
 }
@@ -1475,7 +1473,7 @@ test "a cost with a comma isn't billed in part if every line ends in a comma" wi
 test "a first column of row numbers needs no heading" with scenarios {
   with_example(() => {
     var numbered = ""
-    for at, row in io.read_text("case/claims.csv").lines() {
+    for at, row in text_of("claims.csv").lines() {
       numbered.add(if at == 0 { ",{row}\n" } else { "{at},{row}\n" })
     }
 
@@ -1499,7 +1497,7 @@ test "a name with an unseen character at either end is refused" with scenarios {
 
 test "a space after a region doesn't take a market out of its pool" with scenarios {
   with_example(() => {
-    change_file("case/contract.json", `"FR": "Europe"`, `"FR": "Europe "`)
+    change_file("contract.json", `"FR": "Europe"`, `"FR": "Europe "`)
     expect_all_refuse(`contract.json: region "Europe " ends with U+0020`)
   })
 }
@@ -1517,8 +1515,7 @@ test "a no-break space inside a name, or a byte-order mark that starts a file, i
 
 test "a settlement that was issued with unseen characters in its names still opens" with scenarios {
   with_example(() => {
-    path = "case/settlements/1.json"
-    write_file(path, first_with_spaced_region)
+    write_file("case/settlements/1.json", first_with_spaced_region)
     expect run_command("show case 1").stdout.ends_with("The supplier pays 1200.20.\n")
     expect explained("1")[4] == "Total 1200.20 0.00 0.00 0.00 1200.20"
     expect run_command("settle case --after 1 --billed 1200.20").stdout.ends_with("""
@@ -1528,7 +1525,10 @@ test "a settlement that was issued with unseen characters in its names still ope
 
       """)
 
-    for name in ["C1", "P1", "US"] { change_file(path, "\"{name}\"", "\"{name}\u{a0}\"") }
+    for name in ["C1", "P1", "US"] {
+      change_file("settlements/1.json", "\"{name}\"", "\"{name}\u{a0}\"")
+    }
+
     expect run_command("show case 1").stdout.ends_with("The supplier pays 1200.20.\n")
     expect explained("1 --group \"US\u{a0} 2026-03\"")[1] == "Claims 1000.00 400.00 40.00% fallback"
   })
