@@ -1,63 +1,30 @@
 // Runs the real main on a simulated machine, with a copy of the example in case/.
 import file_details
-import json
 import server/scenarios {
-  CommandResult, check_all_or_nothing, check_concurrent, read_file, run_command, write_file,
+  CommandResult, check_all_or_nothing, check_concurrent, run_command, write_file,
+}
+import ./tests/helpers/clerk { Clerk }
+import ./tests/helpers/commands {
+  books_differ, commands_for_next, expect_all_refuse, expect_bill, explained, first_report,
+  issue_first, issue_second, previewed_drops, refused, settle_and_appeal, settle_in_brief,
+  settle_twice_with_p4_overturned, unchanged_since, unconfirmed,
+}
+import ./tests/helpers/exports { Export, Place, Repair, Returned, add_claim }
+import ./tests/helpers/files {
+  add_row, change_file, edit_settlement, first_settlement, first_with_no_samples, first_with_parts,
+  first_with_spaced_region, remove_rows, text_of, throw_out_p3,
 }
 import ./warranty/pooling { Basis, Tally }
 import ./warranty/sampling { Finding, Status }
-import ./warranty/shares { Money }
 
-const example = embed "../example/"
+pub const example = embed "../example/"
 
-const issue_first = "settle case --after 0 --billed 0"
-const issue_second = "settle case --after 1 --billed 1225.25"
-
-fn with_example(scene: fn()) {
+pub fn with_example(scene: fn()) {
   scenarios.run(main, autostart: false, () => {
     for (name, contents) in example { write_file("case/{name}", contents) }
     scene()
   })
 }
-
-// Here and in the other helpers, `name` is a file's path inside case/.
-fn text_of(name: Str) -> Text { read_file("case/{name}") else panic("the file should exist") }
-
-fn change_file(name: Str, from: Str, to: Str) {
-  text = text_of(name)
-  expect text.contains(from)
-  write_file("case/{name}", text.replace(from, to))
-}
-
-fn add_row(name: Str, row: Str) { io.append_lines("case/{name}", "{row}\n") }
-
-// Removes every row whose first cells are these.
-fn remove_rows(name: Str, cells: Str) {
-  rows = text_of(name).lines().filter(row => not row.starts_with("{cells},"))
-  write_file("case/{name}", rows.join("\n") + "\n")
-}
-
-fn refused(message: Str) -> CommandResult {
-  CommandResult { exit_code: 1, stderr: "warranty: {message}\n" }
-}
-
-const first_report = """
-  Group       Claims     Cost  Supplier  Carmaker  Supplier's share
-  DE 2026-01       2   900.00    600.00    300.00  2/3 of its own samples
-  DE 2026-02       1   400.00    100.00    300.00  1/4 of its own samples
-  FR 2026-01       1   250.50    125.25    125.25  4/8 pooled by region and year
-  US 2026-03       1  1000.00    400.00    600.00  40.00% fallback
-  Total            5  2550.50   1225.25   1325.25
-
-  Group       Note   Amount
-  DE 2026-01  debit  600.00
-  DE 2026-02  debit  100.00
-  FR 2026-01  debit  125.25
-  US 2026-03  debit  400.00
-
-  The supplier pays 1225.25.
-
-  """
 
 test "preview prints the shares and the notes" with scenarios {
   with_example(() => {
@@ -165,16 +132,6 @@ const second_report = """
 
   """
 
-fn throw_out_p3() {
-  change_file("samples.csv", "P3,DE,2026-01,accepted", "P3,DE,2026-01,thrown_out")
-}
-
-fn settle_and_appeal() {
-  expect run_command(issue_first) == CommandResult { stdout: "Settlement 1\n\n{first_report}" }
-  throw_out_p3()
-  change_file("verdicts.csv", "P5,", "P4,2,carmaker\nP5,")
-}
-
 test "an appeal is settled once, and earlier settlements stay as they were" with scenarios {
   with_example(() => {
     settle_and_appeal()
@@ -241,26 +198,12 @@ test "a settlement is still shown from a folder that can't be listed" with scena
   })
 }
 
-// Earlier builds issued these. Users have such files, so don't write them again to pass a test.
-const first_settlement: [u8] = embed "golden/1.json"
-const first_with_parts: [u8] = embed "golden/1_with_parts.json"
-const first_with_no_samples: [u8] = embed "golden/1_with_no_samples.json"
-const first_with_spaced_region: [u8] = embed "golden/1_with_spaced_region.json"
-
 test "a settlement that an earlier build issued is still accepted" with scenarios {
   with_example(() => {
     write_file("case/settlements/1.json", each(first_settlement, first_with_parts))
     expect run_command("show case 1") == CommandResult { stdout: "Settlement 1\n\n{first_report}" }
     expect run_command(issue_second) == unchanged_since(1)
   })
-}
-
-// Settles the case, and returns the report's first and last lines.
-fn settle_in_brief(options: Str) -> Text {
-  outcome = run_command("settle case {options}")
-  expect outcome.exit_code == 0
-  lines = outcome.stdout.lines()
-  "{lines[0]}: {lines[lines.size - 1]}"
 }
 
 test "the report nets one group's debit against another's credit" with scenarios {
@@ -341,13 +284,6 @@ test "every command refuses an earlier settlement that has a claim in two groups
     change_file("settlements/1.json", `"C2"`, `"C3"`)
     expect_first_is_inconsistent()
   })
-}
-
-// Tampers with a settlement that was issued.
-fn edit_settlement(number: Int, change: fn(edit Settlement)) {
-  var settlement = json.decode_saved<Settlement>(text_of("settlements/{number}.json"))
-  change(edit settlement)
-  write_file("case/settlements/{number}.json", json.encode(settlement))
 }
 
 // Gives one of the first settlement's lines another share, with the portions and the note to match.
@@ -432,13 +368,6 @@ test "two runs at once issue one settlement" with scenarios {
   })
 }
 
-fn books_differ(after: Int, billed: Money, kept_number: Int, kept_billed: Money) -> CommandResult {
-  refused(
-    "your books end at settlement {after} with {billed} billed, but the settlements that are kept "
-      + "end at settlement {kept_number} with {kept_billed} billed"
-  )
-}
-
 test "a number or an amount that's missing, negative or malformed is a wrong command line"
     with scenarios {
   with_example(() => {
@@ -474,12 +403,6 @@ test "the number and the amount both have to agree, even if nothing has changed"
     expect run_command("settle case --after 2 --billed 1225.25")
       == books_differ(2, 1225.25, 1, 1225.25)
   })
-}
-
-fn settle_twice_with_p4_overturned() {
-  expect run_command(issue_first).exit_code == 0
-  add_row("verdicts.csv", "P4,2,carmaker")
-  expect run_command(issue_second).stdout.ends_with("The supplier gets back 131.31.\n")
 }
 
 test "preview checks the books too, if it's given them" with scenarios {
@@ -521,48 +444,7 @@ test "a group that was taken out of a settlement isn't billed again" with scenar
   })
 }
 
-// Someone who keeps books from the reports alone, and never looks in settlements/.
-data Clerk { sent: Int = 0, billed: Money = 0 }
-
-fn amount(text: Str) -> Money { Money.read(text) else panic("that isn't an amount") }
-
-// Returns the exit code. Whatever is issued has to follow on from the books.
-fn Clerk.settle(edit self, options: Str = "") -> Int {
-  outcome = run_command("settle case --after {@sent} --billed {@billed} {options}")
-  if not outcome.stdout.starts_with("Settlement") { return outcome.exit_code }
-
-  @sent += 1
-  expect outcome.stdout.starts_with("Settlement {@sent}\n")
-
-  var owed: Money? = none
-  for line in outcome.stdout.lines() {
-    match line.words().list() {
-      ["Total", _, _, supplier, _] => owed = amount(supplier)
-      [_, _, "debit", debit] => @billed += amount(debit)
-      [_, _, "credit", credit] => @billed -= amount(credit)
-      else => {}
-    }
-  }
-
-  expect @billed == owed
-  outcome.exit_code
-}
-
-table Place | market: Str | month: Str {
-  de_jan    | "DE"        | "2026-01"
-  de_feb    | "DE"        | "2026-02"
-  fr_jan    | "FR"        | "2026-01"
-  us_mar    | "US"        | "2026-03"
-}
-
-data Repair { place: Place, cents: u16 }
 type FewRepairs = List<Repair> where 1 <= it.size <= 3
-
-fn add_claim(id: Str, repair: Repair) {
-  place = repair.place
-  add_row("claims.csv", "{id},{place.market},{place.month},{Money.units(repair.cents)}")
-}
-
 type Mishap = newest_renamed | older_backup | folder_lost | group_removed | one_never_sent
 
 test "whatever happens to settlements/, nothing is issued that doesn't follow the books" (
@@ -601,13 +483,6 @@ test "whatever happens to settlements/, nothing is issued that doesn't follow th
     expect clerk.settle() == 1
     expect archive.last_number("case") == kept
   })
-}
-
-fn unconfirmed(claims: Int, parts: Int, confirmed: Int) -> CommandResult {
-  refused(
-    "{claims + parts} dropped (claims: {claims}, parts: {parts}), but {confirmed} confirmed. "
-      + "Run preview to list what's dropped, and confirm it with --dropped"
-  )
 }
 
 test "claims that were lost aren't credited until they're confirmed" with scenarios {
@@ -681,10 +556,6 @@ test "a drop that changes no line is issued, so that it's confirmed only once" w
       == "Settlement 2: There are no debit or credit notes."
     expect run_command("settle case --after 2 --billed 1225.25") == unchanged_since(2)
   })
-}
-
-fn unchanged_since(number: Int) -> CommandResult {
-  CommandResult { stdout: "Nothing has changed since settlement {number}.\n" }
 }
 
 test "two appeals that cancel are kept, so that losing one is a drop" with scenarios {
@@ -825,52 +696,6 @@ test "a dropped id takes one line, whatever it holds" with scenarios {
   })
 }
 
-// An export may have a claim and a part for each of these ids, and a verdict for each of three
-// revisions.
-const ids = ["2", "10", "1"]
-
-data Export { claims: [Repair?; 3], parts: [Returned?; 3] }
-data Returned { place: Place, status: Status, findings: [Finding?; 3] }
-
-fn Export.write(self) {
-  write_file("case/claims.csv", "id,market,month,cost\n")
-  write_file("case/samples.csv", "part,market,month,status\n")
-  write_file("case/verdicts.csv", "part,revision,finding\n")
-  for at, id in ids {
-    if @claims[at] is some(repair) { add_claim(id, repair) }
-
-    part = @parts[at] else continue
-    add_row("samples.csv", "{id},{part.place.market},{part.place.month},{part.status}")
-    for revision in [2, 3, 1] {
-      finding = part.findings[revision - 1] else continue
-      add_row("verdicts.csv", "{id},{revision},{finding}")
-    }
-  }
-}
-
-fn Export.dropped_since(self, earlier: Export) -> List<Text> {
-  var dropped = List<Text>()
-  for at, id in ids {
-    if earlier.claims[at] is not none and @claims[at] is none { dropped.push("claim {id}") }
-
-    was = earlier.parts[at] else continue
-    is_kept = match (@parts[at], was.findings.find_last_where(finding => finding is not none)) {
-      (none, _) => false
-      (some(_), none) => true
-      (some(part), some(highest)) => part.findings[highest..].any(finding => finding is not none)
-    }
-
-    if not is_kept { dropped.push("part {id}") }
-  }
-
-  dropped.sorted()
-}
-
-// Returns what `preview` lists as dropped, such as "claim C4".
-fn previewed_drops() -> List<Text> {
-  run_command("preview case").stdout.lines().filter_map(line => copy line.strip_prefix("Dropped "))
-}
-
 test "whatever the files change to, no drop is settled unless it's confirmed" (
   earlier: Export,
   today: Export,
@@ -940,13 +765,6 @@ test "whatever news a part has is issued, and losing what settle has read is a d
       expect previewed_drops() == next.dropped_since(today)
     }
   })
-}
-
-// Runs `explain`, and returns its lines from the table's first row on, with single spaces.
-fn explained(arguments: Str = "") -> List<Text> {
-  outcome = run_command("explain case {arguments}")
-  expect outcome.exit_code == 0 and outcome.stderr.is_empty()
-  outcome.stdout.lines()[3..].map(line => line.words().list().join(" "))
 }
 
 const appeal_explained = """
@@ -1380,25 +1198,6 @@ test "portions takes no number and no options" with scenarios {
       expect outcome.exit_code == 2 and outcome.stdout == ""
     }
   })
-}
-
-// The commands that work out the next settlement, from today's files.
-fn commands_for_next(settle: Str) -> List<Text> {
-  [settle, "preview case", "portions case", "explain case"]
-}
-
-// Those commands, and any `others`, have to give this refusal and issue nothing.
-fn expect_all_refuse(message: Str, others: [Text] = []) {
-  issued = archive.last_number("case")
-  for command in commands_for_next(if issued == 0 { issue_first } else { issue_second }) + others {
-    expect run_command(command) == refused(message)
-  }
-
-  expect archive.last_number("case") == issued
-}
-
-fn expect_bill(total: Str) {
-  expect run_command("preview case").stdout.ends_with("The supplier pays {total}.\n")
 }
 
 fn cut_off(name: Str, bytes: Int) {
