@@ -1,8 +1,6 @@
 // Runs the real main on a simulated machine, with a copy of the example in case/.
 import file_details
-import server/scenarios {
-  CommandResult, check_all_or_nothing, check_concurrent, run_command, write_file,
-}
+import server/scenarios { CommandResult, run_command, write_file }
 import ./tests/helpers/clerk { Clerk }
 import ./tests/helpers/commands {
   books_differ, commands_for_next, expect_all_refuse, expect_bill, explained, first_report,
@@ -26,45 +24,6 @@ pub fn with_example(scene: fn()) {
   })
 }
 
-test "preview prints the shares and the notes" with scenarios {
-  with_example(() => {
-    expect run_command("preview case")
-      == CommandResult { stdout: "Preview of settlement 1, not issued\n\n{first_report}" }
-  })
-}
-
-fn preview_changed(name: Str, from: Str, to: Str) -> CommandResult {
-  original = text_of(name)
-  change_file(name, from, to)
-  outcome = run_command("preview case")
-  write_file("case/{name}", original)
-  outcome
-}
-
-test "a mistake in the facts is refused" with scenarios {
-  with_example(() => {
-    expect preview_changed("claims.csv", "500.00", "-1")
-      == refused("claims.csv: cost: must be at least 0, on line 2")
-    expect preview_changed("claims.csv", "500.00", "1.005")
-      == refused("claims.csv: cost: must be a number with at most 2 decimal places, on line 2")
-    expect preview_changed("claims.csv", "C2", "")
-      == refused("claims.csv: id: can't be blank, on line 3")
-    expect preview_changed("claims.csv", "C2", " C1") == refused("claim C1 is listed twice")
-    expect preview_changed("samples.csv", "FR", "fr") == refused("market fr isn't in the contract")
-    expect preview_changed("verdicts.csv", "P2,1", "P1,1")
-      == refused("part P1 has two verdicts with revision 1")
-    expect preview_changed("verdicts.csv", "P2,1", "P2,0")
-      == refused("verdicts.csv: revision: must be at least 1, on line 3")
-  })
-}
-
-test "a cost with a point between its thousands isn't taken for a small one" with scenarios {
-  with_example(() => {
-    expect preview_changed("claims.csv", "1000.00", "1.000")
-      == refused("claims.csv: cost: must be a number with at most 2 decimal places, on line 6")
-  })
-}
-
 test "claims that were cut short inside a cost aren't settled" with scenarios {
   with_example(() => {
     expect run_command(issue_first).exit_code == 0
@@ -74,74 +33,12 @@ test "claims that were cut short inside a cost aren't settled" with scenarios {
   })
 }
 
-test "a refusal names the part or the group that's at fault" with scenarios {
-  with_example(() => {
-    expect preview_changed("samples.csv", "P2", "P1") == refused("part P1 is sampled twice")
-    expect preview_changed("verdicts.csv", "P2", "P9")
-      == refused("part P9 has a verdict, but isn't among the samples")
-    expect preview_changed("contract.json", "40", "null") == refused(
-      `"US 2026-03" has too few valid samples in every pool, and the contract has no fallback_percent`
-    )
-  })
-}
-
 test "columns are found by name, and extra ones are ignored" with scenarios {
   with_example(() => {
     claims = text_of("claims.csv")
     rows = claims.lines().map(row => "dealer, {row.split(',').list().reversed().join(" , ")}\r\n")
     write_file("case/claims.csv", rows.join(""))
     expect run_command(issue_first) == CommandResult { stdout: "Settlement 1\n\n{first_report}" }
-  })
-}
-
-test "a mistake in the contract is refused" with scenarios {
-  with_example(() => {
-    expect preview_changed("contract.json", ": 3", ": 0")
-      == refused(`contract.json: "min_samples": must be at least 1`)
-    expect preview_changed("contract.json", "40", "100.01")
-      == refused(`contract.json: "fallback_percent": must be 0 to 100`)
-    expect preview_changed("contract.json", "FR", "DE")
-      == refused(`contract.json: "markets.*, line 3": appears twice`)
-    expect preview_changed("contract.json", "fallback_percent", "fallback") == refused(
-      "contract.json: line 8: the name at column 3 isn't allowed here. Did you mean fallback_percent?"
-    )
-  })
-}
-
-test "a missing folder or a wrong command line is refused" with scenarios {
-  with_example(() => {
-    expect run_command("preview other") == refused(`"other/contract.json": no such file or folder`)
-    expect run_command("preview").exit_code == 2
-  })
-}
-
-const second_report = """
-  Group       Claims     Cost  Supplier  Carmaker  Supplier's share
-  DE 2026-01       2   900.00    300.00    600.00  2/6 pooled by market and quarter
-  DE 2026-02       1   400.00      0.00    400.00  0/4 of its own samples
-  FR 2026-01       1   250.50    107.36    143.14  3/7 pooled by region and year
-  US 2026-03       1  1000.00    400.00    600.00  40.00% fallback
-  Total            5  2550.50    807.36   1743.14
-
-  Group       Note    Amount
-  DE 2026-01  credit  300.00
-  DE 2026-02  credit  100.00
-  FR 2026-01  credit   17.89
-
-  The supplier gets back 417.89.
-
-  """
-
-test "an appeal is settled once, and earlier settlements stay as they were" with scenarios {
-  with_example(() => {
-    settle_and_appeal()
-    expect run_command("preview case")
-      == CommandResult { stdout: "Preview of settlement 2, not issued\n\n{second_report}" }
-    expect run_command(issue_second) == CommandResult { stdout: "Settlement 2\n\n{second_report}" }
-    expect run_command("settle case --after 2 --billed 807.36") == unchanged_since(2)
-    expect run_command("show case 1") == CommandResult { stdout: "Settlement 1\n\n{first_report}" }
-    expect run_command("show case 2") == CommandResult { stdout: "Settlement 2\n\n{second_report}" }
-    expect run_command("show case 3") == refused("settlement 3 hasn't been issued")
   })
 }
 
@@ -203,42 +100,6 @@ test "a settlement that an earlier build issued is still accepted" with scenario
     write_file("case/settlements/1.json", each(first_settlement, first_with_parts))
     expect run_command("show case 1") == CommandResult { stdout: "Settlement 1\n\n{first_report}" }
     expect run_command(issue_second) == unchanged_since(1)
-  })
-}
-
-test "the report nets one group's debit against another's credit" with scenarios {
-  with_example(() => {
-    expect run_command(issue_first).exit_code == 0
-    change_file("claims.csv", "C1,DE,2026-01", "C1,DE,2026-02")
-    expect run_command(issue_second).stdout.ends_with("""
-      DE 2026-01  credit  333.33
-      DE 2026-02  debit   125.00
-
-      The supplier gets back 208.33.
-
-      """)
-  })
-}
-
-test "the largest total is debited and credited, and a cent more is refused" with scenarios {
-  with_example(() => {
-    largest = "92233720368547758.07"
-    change_file("contract.json", "40", "100")
-    write_file("case/claims.csv", "id,market,month,cost\nC1,US,9999-12,{largest}\n")
-    expect preview_changed("claims.csv", "C1", "C2,DE,2026-01,0.01\nC1")
-      == refused("the claim costs add up to more than an amount can hold")
-    expect settle_in_brief("--after 0 --billed 0") == "Settlement 1: The supplier pays {largest}."
-    expect explained("1")[1] == "Total {largest} 0.00 0.00 0.00 {largest}"
-
-    change_file("claims.csv", "9999-12", "0000-01")
-    expect settle_in_brief("--after 1 --billed {largest}")
-      == "Settlement 2: The supplier pays 0.00."
-    expect explained("2").last() == "Total 0.00 0.00 0.00 0.00 0.00"
-
-    write_file("case/claims.csv", "id,market,month,cost\n")
-    expect settle_in_brief("--after 2 --billed {largest} --dropped 1")
-      == "Settlement 3: The supplier gets back {largest}."
-    expect explained("3").last() == "Total -{largest} 0.00 0.00 0.00 -{largest}"
   })
 }
 
@@ -349,47 +210,6 @@ test "nothing is issued on top of a settlement that was copied or cut short" wit
     expect run_command(issue_second)
       == refused("settlements/2.json: must be JSON, but ends too soon")
     expect not io.exists("case/settlements/3.json")
-  })
-}
-
-test "whatever fails, a settlement is issued whole or not at all" with scenarios {
-  with_example(() => {
-    command = each(issue_first, issue_second)
-    if command == issue_second { settle_and_appeal() }
-    check_all_or_nothing(command)
-  })
-}
-
-test "two runs at once issue one settlement" with scenarios {
-  with_example(() => {
-    command = each(issue_first, issue_second)
-    if command == issue_second { settle_and_appeal() }
-    check_concurrent(command, each(command, "preview case", "explain case"), busy: ["another run"])
-  })
-}
-
-test "a number or an amount that's missing, negative or malformed is a wrong command line"
-    with scenarios {
-  with_example(() => {
-    command = each("settle", "preview")
-    for options in ["--after 0", "--billed 0", "--billed 0 --after", "--after 0 --billed"] {
-      expect run_command("{command} case {options}").exit_code == 2
-    }
-
-    for after in ["-1", "0.0", "none", ""] {
-      expect run_command("{command} case --after={after} --billed 0").exit_code == 2
-    }
-
-    for billed in ["-0.01", "0.000", "0,00", "0e0", "92233720368547758.08", ""] {
-      expect run_command("{command} case --after 0 --billed={billed}").exit_code == 2
-    }
-
-    for dropped in ["-1", "0.0", "all", ""] {
-      expect run_command("{issue_first} --dropped={dropped}").exit_code == 2
-    }
-
-    expect run_command("settle case").exit_code == 2
-    expect not io.exists("case/settlements")
   })
 }
 
@@ -1188,15 +1008,6 @@ test "portions is refused just as preview is, for one fault or for two" with sce
     outcome = run_command("portions case")
     expect outcome.exit_code == 1 and outcome.stdout == ""
     expect outcome == run_command("preview case")
-  })
-}
-
-test "portions takes no number and no options" with scenarios {
-  with_example(() => {
-    for rest in ["1", "--after 0 --billed 0", "--dropped 0", `--group "DE 2026-01"`] {
-      outcome = run_command("portions case {rest}")
-      expect outcome.exit_code == 2 and outcome.stdout == ""
-    }
   })
 }
 

@@ -1,8 +1,8 @@
 // Runs the command on case/, and has the answers that the tests of several subjects expect.
-import server/scenarios { CommandResult, run_command }
+import server/scenarios { CommandResult, run_command, write_file }
 import ../../archive
 import ../../warranty/shares { Money }
-import ./files { add_row, change_file, throw_out_p3 }
+import ./files { add_row, change_file, text_of, throw_out_p3 }
 
 pub const issue_first = "settle case --after 0 --billed 0"
 pub const issue_second = "settle case --after 1 --billed 1225.25"
@@ -101,4 +101,13 @@ pub fn settle_twice_with_p4_overturned() {
   expect run_command(issue_first).exit_code == 0
   add_row("verdicts.csv", "P4,2,carmaker")
   expect run_command(issue_second).stdout.ends_with("The supplier gets back 131.31.\n")
+}
+
+// Previews the case with one change to a file, and then takes the change back.
+pub fn preview_changed(name: Str, from: Str, to: Str) -> CommandResult {
+  original = text_of(name)
+  change_file(name, from, to)
+  outcome = run_command("preview case")
+  write_file("case/{name}", original)
+  outcome
 }
