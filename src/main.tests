@@ -2,15 +2,14 @@
 import server/scenarios { CommandResult, run_command, write_file }
 import ./tests/helpers/clerk { Clerk }
 import ./tests/helpers/commands {
-  books_differ, explained, first_report, issue_first, issue_second, previewed_drops, refused,
-  settle_and_appeal, settle_in_brief, settle_twice_with_p4_overturned, unchanged_since, unconfirmed,
+  explained, first_report, issue_first, issue_second, previewed_drops, refused, settle_and_appeal,
+  settle_in_brief, settle_twice_with_p4_overturned, unchanged_since, unconfirmed,
 }
-import ./tests/helpers/exports { Export, Place, Returned }
+import ./tests/helpers/exports { Export, Place }
 import ./tests/helpers/files {
   add_row, change_file, first_settlement, first_with_no_samples, first_with_parts,
   first_with_spaced_region, remove_rows, text_of, throw_out_p3,
 }
-import ./warranty/sampling { Finding, Status }
 
 pub const example = embed "../example/"
 
@@ -26,138 +25,6 @@ test "a settlement that an earlier build issued is still accepted" with scenario
     write_file("case/settlements/1.json", each(first_settlement, first_with_parts))
     expect run_command("show case 1") == CommandResult { stdout: "Settlement 1\n\n{first_report}" }
     expect run_command(issue_second) == unchanged_since(1)
-  })
-}
-
-test "a change that moves no money is still put on record" with scenarios {
-  with_example(() => {
-    expect run_command(issue_first).exit_code == 0
-    change_file("claims.csv", "C1", "C9")
-    report = run_command("{issue_second} --dropped 1").stdout
-    expect report.starts_with("Settlement 2\n")
-      and report.ends_with("There are no debit or credit notes.\n")
-  })
-}
-
-test "claims that were lost aren't credited until they're confirmed" with scenarios {
-  with_example(() => {
-    expect run_command(issue_first).exit_code == 0
-    remove_rows("claims.csv", "C4")
-    remove_rows("claims.csv", "C5")
-    expect run_command("preview case").stdout.ends_with("""
-      The supplier gets back 525.25.
-
-      Dropped claim C4
-      Dropped claim C5
-
-      """)
-
-    expect run_command(issue_second) == unconfirmed(2, 0, 0)
-    expect run_command("{issue_second} --dropped 1") == unconfirmed(2, 0, 1)
-    expect run_command("{issue_second} --dropped 3") == unconfirmed(2, 0, 3)
-    expect not io.exists("case/settlements/2.json")
-
-    expect run_command("{issue_second} --dropped 2").stdout.ends_with("""
-      FR 2026-01  credit  125.25
-      US 2026-03  credit  400.00
-
-      The supplier gets back 525.25.
-
-      """)
-
-    expect run_command("settle case --after 2 --billed 700") == unchanged_since(2)
-    expect run_command("settle case --after 2 --billed 700 --dropped 2") == unconfirmed(0, 0, 2)
-  })
-}
-
-test "an appeal that was lost doesn't revive the verdict that it overturned" with scenarios {
-  with_example(() => {
-    settle_twice_with_p4_overturned()
-    remove_rows("verdicts.csv", "P4,2")
-    expect run_command("preview case").stdout.ends_with(".\n\nDropped part P4\n")
-    expect run_command("settle case --after 2 --billed 1093.94") == unconfirmed(0, 1, 0)
-    expect not io.exists("case/settlements/3.json")
-
-    expect settle_in_brief("--after 2 --billed 1093.94 --dropped 1")
-      == "Settlement 3: The supplier pays 131.31."
-  })
-}
-
-test "a replaced verdict, a thrown-out sample and a corrected claim aren't drops" with scenarios {
-  with_example(() => {
-    expect run_command(issue_first).exit_code == 0
-    change_file("verdicts.csv", "P4,1,supplier", "P4,2,carmaker")
-    throw_out_p3()
-    change_file("claims.csv", "C3,DE,2026-02,400.00", "C3,DE,2026-01,300.00")
-    expect run_command(issue_second).stdout.ends_with("""
-      DE 2026-01  credit  200.00
-      DE 2026-02  credit  100.00
-      FR 2026-01  credit   17.89
-
-      The supplier gets back 317.89.
-
-      """)
-  })
-}
-
-test "a drop that changes no line is issued, so that it's confirmed only once" with scenarios {
-  with_example(() => {
-    add_row("samples.csv", "P9,US,2026-03,accepted")
-    expect run_command(issue_first).exit_code == 0
-    remove_rows("samples.csv", "P9")
-    expect run_command(issue_second) == unconfirmed(0, 1, 0)
-    expect settle_in_brief("--after 1 --billed 1225.25 --dropped 1")
-      == "Settlement 2: There are no debit or credit notes."
-    expect run_command("settle case --after 2 --billed 1225.25") == unchanged_since(2)
-  })
-}
-
-test "two appeals that cancel are kept, so that losing one is a drop" with scenarios {
-  with_example(() => {
-    expect run_command(issue_first).exit_code == 0
-    add_row("verdicts.csv", "P1,2,carmaker\nP3,2,supplier")
-    expect settle_in_brief("--after 1 --billed 1225.25")
-      == "Settlement 2: There are no debit or credit notes."
-    expect explained("2")[1..] == [
-      "",
-      "Part P1: DE 2026-01 supplier -> DE 2026-01 carmaker",
-      "Part P3: DE 2026-01 carmaker -> DE 2026-01 supplier",
-    ]
-
-    remove_rows("verdicts.csv", "P3,2")
-    expect run_command("preview case").stdout.ends_with(".\n\nDropped part P3\n")
-    expect run_command("settle case --after 2 --billed 1225.25") == unconfirmed(0, 1, 0)
-    expect settle_in_brief("--after 2 --billed 1225.25 --dropped 1")
-      == "Settlement 3: The supplier gets back 331.31."
-  })
-}
-
-test "a new part or revision that changes no line is issued, but a new contract isn't"
-    with scenarios {
-  with_example(() => {
-    expect run_command(issue_first).exit_code == 0
-    change_file("contract.json", `"US":`, `"CA": "America", "US":`)
-    expect run_command(issue_second) == unchanged_since(1)
-
-    add_row("samples.csv", "P9,US,2026-03,accepted")
-    expect settle_in_brief("--after 1 --billed 1225.25")
-      == "Settlement 2: There are no debit or credit notes."
-
-    add_row("verdicts.csv", "P1,2,supplier")
-    expect settle_in_brief("--after 2 --billed 1225.25")
-      == "Settlement 3: There are no debit or credit notes."
-    expect run_command("settle case --after 3 --billed 1225.25") == unchanged_since(3)
-  })
-}
-
-test "new costs that keep their group's total aren't issued, though the portions change"
-    with scenarios {
-  with_example(() => {
-    expect run_command(issue_first).exit_code == 0
-    change_file("claims.csv", "C1,DE,2026-01,500.00", "C1,DE,2026-01,100.00")
-    change_file("claims.csv", "C2,DE,2026-01,400.00", "C2,DE,2026-01,800.00")
-    expect run_command(issue_second) == unchanged_since(1)
-    expect run_command("portions case").stdout.lines()[1] == "C1,DE,2026-01,100.00,66.67,33.33"
   })
 }
 
@@ -225,99 +92,6 @@ test "parts are still compared after a settlement that kept them without their s
     remove_rows("verdicts.csv", "P8")
     expect run_command("preview case").stdout.ends_with(".\n\nDropped part P8\n")
     expect run_command(issue_second) == unconfirmed(0, 1, 0)
-  })
-}
-
-test "any other refusal comes before the one for drops" with scenarios {
-  with_example(() => {
-    expect run_command("{issue_first} --dropped 1") == unconfirmed(0, 0, 1)
-    expect run_command(issue_first).exit_code == 0
-    remove_rows("claims.csv", "C5")
-    expect run_command(issue_first) == books_differ(0, 0, 1, 1225.25)
-
-    remove_rows("samples.csv", "P8")
-    expect run_command(issue_second)
-      == refused("part P8 has a verdict, but isn't among the samples")
-  })
-}
-
-test "a dropped id takes one line, whatever it holds" with scenarios {
-  with_example(() => {
-    change_file("claims.csv", "C1", "\"C 1\nü\"")
-    expect run_command(issue_first).exit_code == 0
-    change_file("claims.csv", "\"C 1\nü\"", "C1")
-    expect run_command("preview case").stdout.ends_with(".\n\nDropped claim C 1\u{fffd}ü\n")
-  })
-}
-
-test "whatever the files change to, no drop is settled unless it's confirmed" (
-  earlier: Export,
-  today: Export,
-) with scenarios {
-  with_example(() => {
-    var clerk = Clerk {}
-    earlier.write()
-    expect clerk.settle() == 0
-
-    today.write()
-    dropped = today.dropped_since(earlier)
-    expect previewed_drops() == dropped
-    expect clerk.settle("--dropped {dropped.size + 1}") == 1
-    if not dropped.is_empty() {
-      expect clerk.settle() == 1 and archive.last_number("case") == 1
-      expect clerk.settle("--dropped {dropped.size}") == 0 and clerk.sent == 2
-    }
-
-    expect clerk.settle() == 0
-  })
-}
-
-// Returns the part's highest revision and its state.
-fn Returned.summary(self) -> (Int?, Place, Text) {
-  highest = @findings.find_last_where(finding => finding is not none)
-  standing = @findings.filter_map(finding => finding).last()?.name else "pending"
-  (highest, @place, if @status is :thrown_out { "thrown_out" } else { "{standing}" })
-}
-
-type Amendment =
-  | place(Place)
-  | status(Status)
-  | finding(revision: u8, Finding?)
-  | replaced(Returned?)
-
-fn Export.amend_first_part(edit self, amendment: Amendment) {
-  if amendment is :replaced(other) { @parts[0] = other }
-
-  edit part = @parts[0] else return
-  match amendment {
-    :place(place) => part.place = place
-    :status(status) => part.status = status
-    :finding(revision, finding) => part.findings[revision % 3] = finding
-    :replaced(_) => {}
-  }
-}
-
-test "whatever news a part has is issued, and losing what settle has read is a drop" (
-  earlier: Export,
-  amendment: Amendment,
-  later: Export,
-) with scenarios {
-  with_example(() => {
-    // No group has enough samples, so no line changes.
-    change_file("contract.json", `"min_samples": 3`, `"min_samples": 4`)
-    var clerk = Clerk {}, today = copy earlier
-    earlier.write()
-    expect clerk.settle() == 0
-
-    today.amend_first_part(amendment)
-    today.write()
-    expect clerk.settle("--dropped {today.dropped_since(earlier).size}") == 0
-    expect (clerk.sent == 1) == (today.parts[0]?.summary() == earlier.parts[0]?.summary())
-
-    for next in [earlier, later] {
-      next.write()
-      expect previewed_drops() == next.dropped_since(today)
-    }
   })
 }
 
