@@ -1,11 +1,11 @@
 // Checking --after and --billed against settlements/.
 import io
-import server/scenarios { CommandResult, run_command }
+import server/scenarios { CommandResult, run_command, write_file }
 import ../archive
 import ../main { with_example }
 import ./helpers/clerk { Clerk }
 import ./helpers/commands {
-  books_differ, first_report, issue_first, issue_second, settle_twice_with_p4_overturned,
+  books_differ, first_report, issue_first, issue_second, refused, settle_twice_with_p4_overturned,
   unchanged_since,
 }
 import ./helpers/exports { Repair, add_claim }
@@ -100,5 +100,19 @@ test "whatever happens to settlements/, nothing is issued that doesn't follow th
     kept = archive.last_number("case")
     expect clerk.settle() == 1
     expect archive.last_number("case") == kept
+  })
+}
+
+test "the books are checked after the earlier settlements, and before today's files"
+    with scenarios {
+  with_example(() => {
+    wrong_books = "settle case --after 1 --billed 1225.24"
+    expect run_command(issue_first).exit_code == 0
+    io.remove("case/contract.json")
+    expect run_command(wrong_books) == books_differ(1, 1225.24, 1, 1225.25)
+    expect run_command(issue_second) == refused(`"case/contract.json": no such file or folder`)
+
+    write_file("case/settlements/1.json", "")
+    expect run_command(wrong_books) == refused("settlements/1.json: must be JSON, but is empty")
   })
 }

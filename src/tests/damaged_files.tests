@@ -137,3 +137,19 @@ test "a no-break space inside a name, or a byte-order mark that starts a file, i
     expect_bill("1229.25")
   })
 }
+
+test "a split cell is refused before a cut, and a cut before an unseen character" with scenarios {
+  with_example(() => {
+    write_file(
+      "case/claims.csv",
+      "market,month,cost,,id\nDE,2026-01,1.00,,C1\u{a0}\nDE,2026-01,1,250.50,C2",
+    )
+    expect_all_refuse("claims.csv: a cell has text under a blank heading, on line 3")
+
+    change_file("claims.csv", "1,250.50,", "1250.50,,")
+    expect_all_refuse(cut_short("claims.csv", "id"))
+
+    add_row("claims.csv", "")
+    expect_all_refuse("claims.csv: id \"C1\u{a0}\" ends with U+00A0")
+  })
+}

@@ -5,7 +5,7 @@ import ../main { example, with_example }
 import ./helpers/clerk { Clerk }
 import ./helpers/commands {
   explained, issue_first, issue_second, previewed_drops, refused, settle_and_appeal,
-  settle_in_brief, settle_twice_with_p4_overturned,
+  settle_in_brief, settle_twice_with_p4_overturned, unchanged_since,
 }
 import ./helpers/exports { Export, Place }
 import ./helpers/files {
@@ -260,5 +260,67 @@ test "whatever the files change to, a settlement keeps the explanation that its 
     }
 
     expect List.filled_by(clerk.sent, at => all_explanations("{at + 1}")) == previewed
+  })
+}
+
+test "a fallback of 0.4 is a percentage, and its credit is all the contract's" with scenarios {
+  with_example(() => {
+    expect run_command(issue_first).exit_code == 0
+    change_file("contract.json", "40", "0.4")
+    report = run_command(issue_second).stdout
+    expect report.contains("US 2026-03       1  1000.00      4.00    996.00  0.40% fallback\n")
+    expect report.ends_with("US 2026-03  credit  396.00\n\nThe supplier gets back 396.00.\n")
+    expect explained("2")
+      == ["US 2026-03 0.00 0.00 0.00 -396.00 -396.00", "Total 0.00 0.00 0.00 -396.00 -396.00"]
+  })
+}
+
+test "a new contract that wasn't issued shows in the next settlement that is" with scenarios {
+  with_example(() => {
+    expect run_command(issue_first).exit_code == 0
+    change_file("contract.json", `{"area": "market", "period": "quarter"},`, "")
+    expect run_command(issue_second) == unchanged_since(1)
+
+    throw_out_p3()
+    expect run_command(issue_second).stdout.ends_with("""
+      Group       Note    Amount
+      DE 2026-01  credit   85.71
+      FR 2026-01  debit    17.89
+
+      The supplier gets back 67.82.
+
+      """)
+    expect explained("2")[0] == "DE 2026-01 0.00 -150.00 0.00 64.29 -85.71"
+  })
+}
+
+test "a verdict on a part that's thrown out only shows, under Samples, once it's accepted"
+    with scenarios {
+  with_example(() => {
+    expect run_command(issue_first).exit_code == 0
+    throw_out_p3()
+    expect run_command(issue_second).exit_code == 0
+
+    add_row("verdicts.csv", "P3,2,supplier")
+    expect settle_in_brief("--after 2 --billed 1093.14")
+      == "Settlement 3: There are no debit or credit notes."
+    expect explained("3") == ["Total 0.00 0.00 0.00 0.00 0.00"]
+
+    change_file("samples.csv", "thrown_out", "accepted")
+    expect run_command("settle case --after 3 --billed 1093.14").stdout.ends_with("""
+      Group       Note   Amount
+      DE 2026-01  debit  450.00
+      FR 2026-01  debit   13.42
+
+      The supplier pays 463.42.
+
+      """)
+    expect explained("4") == [
+      "DE 2026-01 0.00 450.00 0.00 0.00 450.00",
+      "FR 2026-01 0.00 13.42 0.00 0.00 13.42",
+      "Total 0.00 463.42 0.00 0.00 463.42",
+      "",
+      "Part P3: DE 2026-01 thrown_out -> DE 2026-01 supplier",
+    ]
   })
 }

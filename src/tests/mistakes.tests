@@ -2,6 +2,7 @@
 import server/scenarios
 import ../main { with_example }
 import ./helpers/commands { preview_changed, refused }
+import ./helpers/files { change_file }
 
 test "a mistake in the facts is refused" with scenarios {
   with_example(() => {
@@ -49,5 +50,19 @@ test "a mistake in the contract is refused" with scenarios {
     expect preview_changed("contract.json", "fallback_percent", "fallback") == refused(
       "contract.json: line 8: the name at column 3 isn't allowed here. Did you mean fallback_percent?"
     )
+  })
+}
+
+test "a space before a cell's quotes, or two extra columns with one name, is refused"
+    with scenarios {
+  with_example(() => {
+    expect preview_changed("claims.csv", "1000.00\n", "1000.00\n \"C6\",US,2026-03,10.00\n")
+      == refused(
+        "claims.csv: an unquoted cell contains a quote, on line 7 (put the whole cell in quotes, and double any quote inside it)"
+      )
+
+    change_file("claims.csv", "\n", ",,\n")
+    expect preview_changed("claims.csv", "cost,,", "cost,note,note")
+      == refused("claims.csv: two columns have the same name, on line 1")
   })
 }

@@ -141,3 +141,17 @@ test "next to an earlier build's settlement, the last three causes are one" with
     ]
   })
 }
+
+test "a part that went uncompared is kept by the next settlement that's issued" with scenarios {
+  with_example(() => {
+    write_file("case/settlements/1.json", first_settlement)
+    add_row("samples.csv", "P9,US,2026-03,accepted")
+    expect run_command(issue_second) == unchanged_since(1)
+
+    add_row("claims.csv", "C6,US,2026-03,10.00")
+    expect settle_in_brief("--after 1 --billed 1225.25") == "Settlement 2: The supplier pays 4.00."
+
+    remove_rows("samples.csv", "P9")
+    expect run_command("preview case").stdout.ends_with(".\n\nDropped part P9\n")
+  })
+}
