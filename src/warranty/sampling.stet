@@ -41,32 +41,43 @@ internal fn Part.as_valid(self) -> ValidSample? {
   ValidSample { group: state.group, is_supplier_fault: (try state.finding()) is :supplier }
 }
 
-// Returns the valid samples, going by the states that a settlement kept.
+// Returns the valid samples, going by the parts' states. Every share is worked out from these.
 internal fn valid_among(parts: [Part]) -> List<ValidSample> {
   claim result == kept_samples(parts)
 
   parts.filter_map(part => part.as_valid())
 }
 
-internal fn find_valid(samples: [Sample], verdicts: [Verdict]) -> List<ValidSample> {
-  claim if succeeds { result == valid_samples(samples, verdicts) }
-  claim if succeeds { samples.all_distinct(sample => sample.part) }
+// Refuses samples and verdicts that don't say plainly what became of each part.
+internal fn check(samples: [Sample], verdicts: [Verdict]) {
   claim if fails refusal { justify(refusal, samples, verdicts) }
   claim if succeeds {
     every refusal: Refusal { not justify(refusal, samples, verdicts) }
   }
 
-  check_parts(samples, verdicts)
-  standing = standing_verdicts(verdicts)
-  samples
-    .filter(sample => sample.status is :accepted and standing.has(sample.part))
-    .map(sample => ValidSample {
-      group: sample.group,
-      is_supplier_fault: standing[sample.part].finding is :supplier,
-    })
+  claim if succeeds { samples.all_distinct(sample => sample.part) }
+  claim if succeeds {
+    every part: Name {
+      every revision: Int { not are_tied(verdicts, part, revision) }
+    }
+  }
+
+  if first_repeat(samples, sample => sample.part) is some(part) {
+    fail Refusal.repeated_sample(part)
+  }
+
+  // A verdict with a mistyped part would leave the one that it should overturn standing.
+  parts = Set.of(samples.map(sample => sample.part))
+  for verdict in verdicts {
+    if not parts.has(verdict.part) { fail Refusal.verdict_without_sample(verdict.part) }
+  }
+
+  if first_repeat(verdicts, verdict => (verdict.part, verdict.revision)) is some((part, revision)) {
+    fail Refusal.repeated_verdict(part, revision)
+  }
 }
 
-// Returns a Part for each sample, in order of id.
+// Returns a Part for each sample, in order of id. They must have passed `check`.
 internal fn list_parts(samples: [Sample], verdicts: [Verdict]) -> List<Part> {
   proved require samples.all_distinct(sample => sample.part)
   proved require every part: Name {
@@ -104,69 +115,19 @@ fn Sample.to_part(self, latest: read Verdict?) -> Part {
   Part { id: @part, revision: latest?.revision, state: State { group: @group, outcome } }
 }
 
-fn check_parts(samples: [Sample], verdicts: [Verdict]) {
-  claim if fails refusal { justify(refusal, samples, verdicts) }
-  claim if succeeds { samples.all_distinct(sample => sample.part) }
-  claim if succeeds {
-    every part: Name {
-      not justify(:repeated_sample(part), samples, verdicts)
-        and not justify(:verdict_without_sample(part), samples, verdicts)
-    }
-  }
-
-  if first_repeat(samples, sample => sample.part) is some(part) {
-    fail Refusal.repeated_sample(part)
-  }
-
-  // A verdict with a mistyped part would leave the one that it should overturn standing.
-  parts = Set.of(samples.map(sample => sample.part))
-  for verdict in verdicts {
-    if not parts.has(verdict.part) { fail Refusal.verdict_without_sample(verdict.part) }
-  }
-}
-
-// Returns each part's latest verdict, and refuses a tie.
-fn standing_verdicts(verdicts: [Verdict]) -> Map<Name, Verdict> {
-  claim if fails refusal {
-    refusal is :repeated_verdict(part, revision) and are_tied(verdicts, part, revision)
-  }
-
-  claim if succeeds {
-    every part: Name {
-      every revision: Int { not are_tied(verdicts, part, revision) }
-    }
-  }
-
-  claim if succeeds {
-    every part: Name { result.has(part) == has_verdict(verdicts, part) }
-  }
-
-  claim if succeeds {
-    every part, verdict in result {
-      (verdict.finding is :supplier) == blames_supplier(verdicts, part)
-    }
-  }
-
-  if first_repeat(verdicts, verdict => (verdict.part, verdict.revision)) is some((part, revision)) {
-    fail Refusal.repeated_verdict(part, revision)
-  }
-
-  latest_verdicts(verdicts)
-}
-
 fn latest_verdicts(verdicts: [Verdict]) -> Map<Name, Verdict> {
   claim every part, latest in result { latest.part == part and verdicts.has(latest) }
   claim every verdict in verdicts {
     result.get(verdict.part) is some(latest) and latest.revision >= verdict.revision
   }
 
-  var standing = Map<Name, Verdict>()
+  var by_part = Map<Name, Verdict>()
   for verdict in verdicts {
-    if standing.get(verdict.part) is some(other) and other.revision > verdict.revision { continue }
-    standing[verdict.part] = verdict
+    if by_part.get(verdict.part) is some(other) and other.revision > verdict.revision { continue }
+    by_part[verdict.part] = verdict
   }
 
-  standing
+  by_part
 }
 
 // An appeal decides whose fault its part is, whatever was found before, and affects no other part.

@@ -9,7 +9,8 @@ fn verdict(part: Name, revision: Revision, finding: Finding) -> Verdict {
 }
 
 fn supplier_faults(samples: [Sample], verdicts: [Verdict]) -> List<Bool> {
-  find_valid(samples, verdicts).map(valid => valid.is_supplier_fault)
+  check(samples, verdicts)
+  valid_among(list_parts(samples, verdicts)).map(valid => valid.is_supplier_fault)
 }
 
 test "every finding makes a sample valid, and only one blames the supplier" {
@@ -33,16 +34,14 @@ test "a sample doesn't count if it awaits a verdict or was thrown out" {
 }
 
 test "a part can't be sampled twice" {
-  expect find_valid([sample("P1"), sample("P1", :thrown_out)], []) fails :repeated_sample("P1")
+  expect check([sample("P1"), sample("P1", :thrown_out)], []) fails :repeated_sample("P1")
 }
 
 test "tied verdicts are refused, even if a later one overturns both" {
   verdicts = [verdict("P1", 2, :supplier), verdict("P1", 1, :supplier), verdict("P1", 1, :carmaker)]
-  expect find_valid([sample("P1")], verdicts) fails :repeated_verdict("P1", 1)
+  expect check([sample("P1")], verdicts) fails :repeated_verdict("P1", 1)
 }
 
 test "a verdict needs a sample" {
-  expect find_valid([sample("P1")], [verdict("P2", 1, :supplier)]) fails :verdict_without_sample(
-    "P2"
-  )
+  expect check([sample("P1")], [verdict("P2", 1, :supplier)]) fails :verdict_without_sample("P2")
 }

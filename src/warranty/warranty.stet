@@ -147,16 +147,18 @@ pub fn Ledger.settle(self, contract: Contract, facts: Facts) -> Settlement fails
 
   for each in facts.claims { check_market(contract, each.group) }
   for sample in facts.samples { check_market(contract, sample.group) }
+  sampling.check(facts.samples, facts.verdicts)
 
-  valid = sampling.find_valid(facts.samples, facts.verdicts)
-  lines = costs.apportion(contract, facts.claims, valid)
   parts = sampling.list_parts(facts.samples, facts.verdicts)
-  prove every line in lines {
-    line.basis.follows(contract, sampling.kept_samples(parts), line.group)
-  } by {
-    pooling.order_is_ignored(line.basis, contract, valid, sampling.kept_samples(parts), line.group)
-  }
+  valid = sampling.valid_among(parts)
 
+  // The parts are in order of id, where the claims above take the samples as they were listed.
+  proof pooling.order_is_ignored(
+    contract,
+    valid,
+    sampling.valid_samples(facts.samples, facts.verdicts),
+  )
+  lines = costs.apportion(contract, facts.claims, valid)
   Settlement {
     number: @next_number(),
     notes: notes_between(@balances, supplier_portions(lines)),

@@ -1,15 +1,23 @@
 part of pooling
 
-// The order of the samples makes no difference to a share.
-internal proof fn order_is_ignored(
-  basis: Basis,
-  contract: Contract,
-  a: [ValidSample],
-  b: [ValidSample],
-  group: Group,
-) {
-  require is_permutation(a, b), basis.follows(contract, a, group)
-  claim basis.follows(contract, b, group)
+// The order of the samples makes no difference to any share, or to which groups have none.
+internal proof fn order_is_ignored(contract: Contract, a: [ValidSample], b: [ValidSample]) {
+  require is_permutation(a, b)
+  claim every group: Group {
+    has_no_share(contract, a, group) == has_no_share(contract, b, group) and every basis: Basis {
+      basis.follows(contract, a, group) == basis.follows(contract, b, group)
+    }
+  } by {
+    order_is_ignored_in(group, contract, a, b)
+  }
+}
+
+proof fn order_is_ignored_in(group: Group, contract: Contract, a: [ValidSample], b: [ValidSample]) {
+  require is_permutation(a, b)
+  claim has_no_share(contract, a, group) == has_no_share(contract, b, group)
+  claim every basis: Basis {
+    basis.follows(contract, a, group) == basis.follows(contract, b, group)
+  }
 
   prove is_permutation(own_samples(a, group), own_samples(b, group))
   prove every step: Step {
