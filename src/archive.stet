@@ -3,7 +3,7 @@
 import file_details
 import io
 import json
-import ./inputs { InvalidFile }
+import ./invalid_file { InvalidFile }
 import ./warranty/explanations
 import ./warranty/warranty { Ledger, Settlement }
 

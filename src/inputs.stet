@@ -3,41 +3,14 @@
 import csv
 import io
 import json
-import system
 import time
+import ./invalid_file { InvalidFile }
+import ./money_cells { CostCell, MoneyCell, decimal_places }
 import ./warranty/contracts { Contract }
 import ./warranty/costs { Claim }
 import ./warranty/groups { Group, Name }
 import ./warranty/sampling { Finding, Revision, Sample, Status, Verdict }
 import ./warranty/warranty { Facts }
-import ./warranty/shares { Money }
-
-pub data InvalidFile { file: Text, problem: Text }
-
-pub InvalidFile is Shown {
-  fn text(self) -> LogLine { system.unquoted_line("{@file}: {@problem}") }
-}
-
-// Money's own reader drops extra zeros, so it takes 1.500 for 1.50 where 1500 may have been meant.
-pub data MoneyCell { amount: Money }
-
-pub MoneyCell is Shown {
-  fn text(self) -> Text { "{@amount}" }
-}
-
-pub MoneyCell is FromText {
-  misfit = "must be a number with at most 2 decimal places"
-
-  fn read(text: Str) -> MoneyCell? {
-    has_exponent = text.has('e') or text.has('E')
-    if has_exponent or decimal_places(text) > 2 { return none }
-    MoneyCell { amount: try Money.read(text) }
-  }
-}
-
-fn decimal_places(number: Str) -> Int { number.cut('.').1?.size else 0 }
-
-pub type CostCell = MoneyCell where it.amount >= 0, "must be at least 0"
 
 data ClaimRow is csv.Csv { id: Name, market: Name, month: time.YearMonth, cost: CostCell }
 data SampleRow is csv.Csv { part: Name, market: Name, month: time.YearMonth, status: Status }

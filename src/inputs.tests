@@ -1,5 +1,5 @@
 import system { FakeDisk }
-import ./warranty/shares { Cost }
+import ./warranty/shares { Cost, Money }
 
 const example = embed "../example/"
 

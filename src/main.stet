@@ -6,7 +6,8 @@ import io
 import printf
 import time
 import ./archive
-import ./inputs { CostCell }
+import ./inputs
+import ./money_cells { CostCell }
 import ./report
 import ./warranty/books { Books }
 import ./warranty/changes
