@@ -201,3 +201,13 @@ test "no name in any file begins or ends with an unseen character, and no other 
     slot.expect_rule_for(char)
   }
 }
+
+test "of several such names, the first row's id is refused, whatever the order of the columns" {
+  Fs.files["case/claims.csv"] =
+    copy "market,id,month,cost\nDE\u{a0},C1\u{200b},2026-01,1\nDE,\u{a0}C2,2026-01,1\n".bytes
+  Fs.files["case/samples.csv"] = []
+  expect read_facts("case") fails InvalidFile {
+    file: "claims.csv",
+    problem: "id \"C1\u{200b}\" ends with U+200B",
+  }
+}
