@@ -35,9 +35,43 @@ pub fn last_number(folder: Path) -> Int {
   names.filter_map(name => (try name.strip_suffix(".json")).to_int()).max() else 0
 }
 
+// Reads and checks all the settlements that were issued.
+pub fn read_all(folder: Path) -> History { read(folder, last_number(folder)) }
+
+// Reads and checks the settlements up to `number`, and returns that one.
+pub fn read_issued(folder: Path, number: Int) -> Settlement {
+  require number >= 1
+
+  // A folder that can't be listed may still have files that can be read.
+  check_issued(folder, number) catch io.Error(_) {}
+  read(folder, number).latest else panic("at least one was read")
+}
+
+// Like `read_issued`, but returns the one before it too, if any, and refuses a folder that can't be
+// listed.
+pub fn read_with_previous(folder: Path, number: Int) -> (Settlement?, Settlement) {
+  require number >= 1
+  claim if succeeds {
+    result.1.number == number and (result.0?.number else 0) == number - 1
+  }
+
+  claim if succeeds { explanations.are_consecutive(result.0, result.1) }
+
+  check_issued(folder, number)
+
+  var history = read(folder, number - 1)
+  settlement = read_one(folder, number)
+  history.ledger.record(settlement)
+  (history.latest, settlement)
+}
+
+fn check_issued(folder: Path, number: Int) {
+  if number > last_number(folder) { fail NotIssued { number } }
+}
+
 // Reads and checks the settlements up to `last`. Only the latest is kept, since each lists every
 // claim.
-pub fn read(folder: Path, last: Int) -> History {
+fn read(folder: Path, last: Int) -> History {
   claim if succeeds { result.ledger.last_number == max(last, 0) }
   claim if succeeds { (result.latest?.number else 0) == result.ledger.last_number }
   claim if succeeds and result.latest is some(latest) {
@@ -54,23 +88,6 @@ pub fn read(folder: Path, last: Int) -> History {
   }
 
   history
-}
-
-// Reads and checks the settlements up to `number`. Returns the one before it, if any, and that one.
-pub fn read_with_previous(folder: Path, number: Int) -> (Settlement?, Settlement) {
-  require number >= 1
-  claim if succeeds {
-    result.1.number == number and (result.0?.number else 0) == number - 1
-  }
-
-  claim if succeeds { explanations.are_consecutive(result.0, result.1) }
-
-  if number > last_number(folder) { fail NotIssued { number } }
-
-  var history = read(folder, number - 1)
-  settlement = read_one(folder, number)
-  history.ledger.record(settlement)
-  (history.latest, settlement)
 }
 
 fn read_one(folder: Path, number: Int) -> Settlement {

@@ -93,7 +93,7 @@ fn next_settlement(folder: Path, ledger: Ledger) -> Settlement {
 fn preview(folder: Path, options: PreviewOptions) -> Text {
   claim never uses files except [files.read]
 
-  history = archive.read(folder, archive.last_number(folder))
+  history = archive.read_all(folder)
   if options.sent() is some(sent) { history.ledger.check_books(sent) }
 
   next = next_settlement(folder, history.ledger)
@@ -158,7 +158,7 @@ fn settle(folder: Path, options: SettleOptions) -> Text {
     not inputs.read_contract called and not inputs.read_facts called
   }
 
-  history = archive.read(folder, archive.last_number(folder))
+  history = archive.read_all(folder)
   history.ledger.check_books(options.sent())
 
   next = next_settlement(folder, history.ledger)
@@ -182,11 +182,7 @@ fn settle(folder: Path, options: SettleOptions) -> Text {
 }
 
 fn show(folder: Path, number: Number) -> Text {
-  // A folder that can't be listed may still have files that can be read.
-  is_issued = (number <= archive.last_number(folder)) catch io.Error(_) { true }
-  if not is_issued { fail archive.NotIssued { number } }
-
-  describe_issued(archive.read(folder, number).latest else panic("at least one was read"))
+  describe_issued(archive.read_issued(folder, number))
 }
 
 fn explain(folder: Path, number: Number?, group: Group?) -> Text {
@@ -197,7 +193,7 @@ fn explain(folder: Path, number: Number?, group: Group?) -> Text {
     return describe_causes("Settlement", previous, settlement, group)
   }
 
-  history = archive.read(folder, archive.last_number(folder))
+  history = archive.read_all(folder)
   next = next_settlement(folder, history.ledger)
   describe_causes("Preview of settlement", history.latest, next, group)
 }
@@ -216,7 +212,7 @@ fn describe_causes(title: Str, previous: Settlement?, next: Settlement, only: Gr
 fn portions(folder: Path) -> Text {
   claim never uses files except [files.read]
 
-  history = archive.read(folder, archive.last_number(folder))
+  history = archive.read_all(folder)
   rows = history.ledger.portions(inputs.read_contract(folder), inputs.read_facts(folder))
   report.portions_csv(rows)
 }
