@@ -112,7 +112,7 @@ pub spec fn Breakdown.takes_the_steps(self, earlier: Settlement, next: Settlemen
   }
 }
 
-spec fn Step.leads(self, cause: Cause, from: Stage) -> Bool {
+spec fn CauseStep.leads(self, cause: Cause, from: Stage) -> Bool {
   @cause == cause and @amount == @after.supplier - from.supplier
 }
 

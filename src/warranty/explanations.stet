@@ -21,10 +21,10 @@ pub type Cause = claims | samples | verdicts | contract | share
 pub data Stage { cost: Cost, supplier: Cost, basis: Basis? }
 
 // `amount` is the change in the supplier's portion, which is negative for a credit.
-pub data Step { cause: Cause, amount: Money, after: Stage }
+pub data CauseStep { cause: Cause, amount: Money, after: Stage }
 
 // The steps that take a group from its earlier line to its new one.
-pub data Breakdown { group: Group, before: Stage, steps: List<Step> }
+pub data Breakdown { group: Group, before: Stage, steps: List<CauseStep> }
 
 pub data Explanation {
   // The steps that were taken, in order.
@@ -242,8 +242,8 @@ fn stage(cost: Cost, basis: Basis) -> Stage {
   Stage { cost, supplier: basis.share().split(cost).supplier, basis }
 }
 
-fn step(cause: Cause, before: Stage, after: Stage) -> Step {
-  Step { cause, amount: after.supplier - before.supplier, after }
+fn step(cause: Cause, before: Stage, after: Stage) -> CauseStep {
+  CauseStep { cause, amount: after.supplier - before.supplier, after }
 }
 
 // The new parts under the earlier contract, first with their earlier findings and then with their
@@ -262,9 +262,9 @@ fn Replay.between(earlier: Settlement, next: Settlement) -> Replay? {
     part.state is some(state) and contract.markets.has(state.group.market)
   })
 
-  unjudged = covered.map(part => with_earlier_finding(part, was.get(part.id)))
+  before_verdicts = covered.map(part => with_earlier_finding(part, was.get(part.id)))
   Replay {
-    samples: Pools.new(contract, sampling.valid_among(unjudged)),
+    samples: Pools.new(contract, sampling.valid_among(before_verdicts)),
     verdicts: Pools.new(contract, sampling.valid_among(covered)),
   }
 }

@@ -274,13 +274,15 @@ data Case { contract: Contract, model: Model }
 fn Case.shares_since(self, earlier: Case, place: Place) -> List<Fraction>? {
   if earlier.model.cents(place) is none or @model.cents(place) is none { return none }
 
-  var unjudged = copy @model
+  var before_verdicts = copy @model
   for n, was in earlier.model.parts.first_items(@model.parts.size) {
-    if was.is_valid() and unjudged.parts[n].is_valid() { unjudged.parts[n].findings = was.findings }
+    if was.is_valid() and before_verdicts.parts[n].is_valid() {
+      before_verdicts.parts[n].findings = was.findings
+    }
   }
 
   claims = try earlier.model.share(earlier.contract, place)
-  samples = unjudged.share(earlier.contract, place) else claims
+  samples = before_verdicts.share(earlier.contract, place) else claims
   verdicts = @model.share(earlier.contract, place) else samples
   [claims, samples, verdicts, try @model.share(@contract, place)]
 }

@@ -61,11 +61,11 @@ proof fn same_samples_same_share(
   require Cause.samples.is_unchanged(earlier, next, group)
   claim stage.basis == basis
 
-  unjudged = parts_before_verdicts(contract, earlier.parts, next.parts)
+  before_verdicts = parts_before_verdicts(contract, earlier.parts, next.parts)
   replayed_states(contract, earlier.parts, next.parts)
-  if not pooling.has_no_share(contract, sampling.kept_samples(unjudged), group)
+  if not pooling.has_no_share(contract, sampling.kept_samples(before_verdicts), group)
       and stage.basis is some(other) {
-    same_parts_same_basis(contract, group, basis, earlier.parts, other, unjudged)
+    same_parts_same_basis(contract, group, basis, earlier.parts, other, before_verdicts)
   }
 }
 
@@ -122,8 +122,8 @@ proof fn replayed_states(contract: Contract, earlier: [Part], next: [Part]) {
   require next.all_distinct(part => part.id)
 
   spec within = parts_within(contract, next)
-  spec unjudged = parts_before_verdicts(contract, earlier, next)
-  claim within.all_distinct(part => part.id) and unjudged.all_distinct(part => part.id)
+  spec before_verdicts = parts_before_verdicts(contract, earlier, next)
+  claim within.all_distinct(part => part.id) and before_verdicts.all_distinct(part => part.id)
   claim every id: Name {
     valid_in(within, id)
       == if valid_in(next, id) is some(now) and contract.markets.has(now.group.market) {
@@ -134,7 +134,7 @@ proof fn replayed_states(contract: Contract, earlier: [Part], next: [Part]) {
   }
 
   claim every id: Name {
-    valid_in(unjudged, id) == match (valid_in(earlier, id), valid_in(within, id)) {
+    valid_in(before_verdicts, id) == match (valid_in(earlier, id), valid_in(within, id)) {
       (some(was), some(now)) => some(State { group: now.group, outcome: was.outcome })
       (_, now) => now
     }
