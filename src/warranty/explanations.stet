@@ -64,17 +64,15 @@ pub fn between(previous: Settlement?, next: Settlement) -> Explanation {
   claim result.groups.all_distinct(row => row.group)
 
   earlier = previous else nothing
-  replay = Replay.between(earlier, next)
-  was = stages(earlier.lines)
-  now = stages(next.lines)
-  groups = Set.of(was.keys() + now.keys()).keys().sorted()
-  rows = groups.map(group => {
-    break_down(group, was.get(group) else no_line, now.get(group) else no_line, replay)
-  })
+  comparison = Comparison.new(earlier, next)
+  groups = Set.of(comparison.was.keys() + comparison.now.keys()).keys().sorted()
+  rows = groups.map(group => comparison.route(group).break_down())
 
   prove rows.all_distinct(row => row.group)
   prove every group: Group {
-    if was.has(group) or now.has(group) { rows.any(row => row.group == group) }
+    if comparison.was.has(group) or comparison.now.has(group) {
+      rows.any(row => row.group == group)
+    }
   }
 
   prove every group: Group {
@@ -86,13 +84,13 @@ pub fn between(previous: Settlement?, next: Settlement) -> Explanation {
   }
 
   Explanation {
-    causes: if replay is none {
+    causes: if comparison.replay is none {
       [:claims, :share]
     } else {
       [:claims, :samples, :verdicts, :contract]
     },
     groups: rows.filter(row => row.steps.any(step => step.amount != 0)),
-    parts: if replay is none { [] } else { changes.between(earlier.parts, next.parts) },
+    parts: if comparison.replay is none { [] } else { changes.between(earlier.parts, next.parts) },
   }
 }
 
@@ -118,63 +116,38 @@ pub fn for_group(previous: Settlement?, next: Settlement, group: Group) -> Group
   }
 
   earlier = previous else nothing
-  before = stages(earlier.lines).get(group) else no_line
-  after = stages(next.lines).get(group) else no_line
-  if before.basis is none and after.basis is none { fail Refusal.no_line(group) }
+  if not has_line(earlier, group) and not has_line(next, group) { fail Refusal.no_line(group) }
 
-  replay = Replay.between(earlier, next)
-  breakdown = break_down(group, before, after, replay)
-  (some(pools), some(earlier_contract), some(contract)) = (replay, earlier.contract, next.contract)
-    else return GroupExplanation { breakdown, parts: [] }
-
-  // These are none where a step has no share of its own. One that stands is made of earlier parts.
-  has_both_lines = before.basis is not none and after.basis is not none
-  samples = if has_both_lines { pools.samples.basis_for(group) } else { none }
-  verdicts = if has_both_lines { pools.verdicts.basis_for(group) } else { none }
-  parts = changes.between(earlier.parts, next.parts).filter(part => {
-    counts_in(part.before, before.basis, earlier_contract, group)
-      or counts_in(part.after, samples, earlier_contract, group)
-      or counts_in(part.after, verdicts, earlier_contract, group)
-      or counts_in(part.after, after.basis, contract, group)
-  })
-
+  comparison = Comparison.new(earlier, next)
+  route = comparison.route(group)
+  breakdown = route.break_down()
+  changed = if comparison.replay is none { [] } else { changes.between(earlier.parts, next.parts) }
+  parts = changed.filter(part => route.names(part, earlier.contract, next.contract))
   prove if are_consecutive(previous, next) and parts.is_empty() {
-    keeps_its_share(before, samples) and keeps_its_share(before, verdicts)
+    breakdown.owes_nothing_to_parts()
   } by {
-    unnamed_changes_keep_the_share(
-      earlier_contract,
-      group,
-      before,
-      samples,
-      parts_before_verdicts(earlier_contract, earlier.parts, next.parts),
-      earlier,
-      next,
-    )
-    unnamed_changes_keep_the_share(
-      earlier_contract,
-      group,
-      before,
-      verdicts,
-      parts_within(earlier_contract, next.parts),
-      earlier,
-      next,
-    )
-  }
-
-  prove if are_consecutive(previous, next) and parts.is_empty() {
-    every step in breakdown.steps {
-      if step.cause is :samples | :verdicts { step.amount == 0 }
-    }
-  } by {
-    same_stage_costs_nothing(breakdown, earlier, next)
+    unnamed_changes_cost_nothing(route, breakdown, changed, earlier, next)
   }
 
   GroupExplanation { breakdown, parts }
 }
 
+fn has_line(settlement: Settlement, group: Group) -> Bool {
+  settlement.lines.any(line => line.group == group)
+}
+
+// A changed part is named if it counts in any of the shares on the group's route. A share that only
+// stands from the step before is made of earlier parts, so it names no new one.
+fn Route.names(self, part: PartChange, earlier: Contract?, next: Contract?) -> Bool {
+  counts_in(part.before, @before.basis, earlier, @group)
+    or counts_in(part.after, @replayed?.samples, earlier, @group)
+    or counts_in(part.after, @replayed?.verdicts, earlier, @group)
+    or counts_in(part.after, @after.basis, next, @group)
+}
+
 // Whether a part in this state is one of the valid samples behind the group's share.
-fn counts_in(state: State?, basis: Basis?, contract: Contract, group: Group) -> Bool {
-  (some(part), some(share)) = (state, basis) else return false
+fn counts_in(state: State?, basis: Basis?, terms: Contract?, group: Group) -> Bool {
+  (some(part), some(share), some(contract)) = (state, basis, terms) else return false
   part.finding() is not none
     and contract.markets.has(part.group.market)
     and share.draws_on(contract, group, part.group)
@@ -201,31 +174,70 @@ fn stages(lines: [Line]) -> Map<Group, Stage> {
   })
 }
 
-fn break_down(group: Group, before: Stage, after: Stage, replay: Replay?) -> Breakdown {
+// Two settlements, laid out so that finding a group's route only takes lookups.
+type Comparison { was: Map<Group, Stage>, now: Map<Group, Stage>, replay: Replay? }
+
+fn Comparison.new(earlier: Settlement, next: Settlement) -> Comparison {
+  Comparison {
+    was: stages(earlier.lines),
+    now: stages(next.lines),
+    replay: Replay.between(earlier, next),
+  }
+}
+
+// Where a group starts and ends. It's `replayed` too if it has both lines, and there's a replay.
+type Route { group: Group, before: Stage, after: Stage, replayed: ReplayedShares? }
+
+// The shares of steps 2 and 3. Each is none if the earlier contract gives no share there.
+type ReplayedShares { samples: Basis?, verdicts: Basis? }
+
+fn Comparison.route(self, group: Group) -> Route {
   claim result.group == group
   claim every earlier: Settlement {
     every next: Settlement {
-      if before.is_line_in(earlier.lines, group)
-          and after.is_line_in(next.lines, group)
-          and is_replay(replay, earlier, next) {
-        result.takes_the_steps(earlier, next)
+      if (@was.get(group) else no_line).is_line_in(earlier.lines, group)
+          and (@now.get(group) else no_line).is_line_in(next.lines, group)
+          and is_replay(@replay, earlier, next) {
+        result.runs_between(earlier, next)
       }
     }
   }
 
+  before = @was.get(group) else no_line
+  after = @now.get(group) else no_line
+  (some(_), some(_), some(pools)) = (before.basis, after.basis, @replay)
+    else return Route { group, before, after, replayed: none }
+
+  replayed = ReplayedShares {
+    samples: pools.samples.basis_for(group),
+    verdicts: pools.verdicts.basis_for(group),
+  }
+
+  Route { group, before, after, replayed }
+}
+
+fn Route.break_down(self) -> Breakdown {
+  claim result.group == @group and result.follows(self)
+  claim every earlier: Settlement {
+    every next: Settlement {
+      if @runs_between(earlier, next) { result.takes_the_steps(earlier, next) }
+    }
+  }
+
+  Route { group, before, after, replayed } = self
   (some(earlier_basis), some(_)) = (before.basis, after.basis)
     else return Breakdown { group, before, steps: [step(:claims, before, after)] }
 
   claims = stage(after.cost, earlier_basis)
-  pools = replay else {
+  found = replayed else {
     steps = [step(:claims, before, claims), step(:share, claims, after)]
     return Breakdown { group, before, steps }
   }
 
   // Where the earlier contract gives no share, the previous step's stands.
-  samples_basis = pools.samples.basis_for(group) else earlier_basis
+  samples_basis = found.samples else earlier_basis
   samples = stage(after.cost, samples_basis)
-  verdicts = stage(after.cost, pools.verdicts.basis_for(group) else samples_basis)
+  verdicts = stage(after.cost, found.verdicts else samples_basis)
   Breakdown {
     group,
     before,

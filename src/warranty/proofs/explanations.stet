@@ -11,6 +11,47 @@ spec fn is_replay(replay: Replay?, earlier: Settlement, next: Settlement) -> Boo
     and pools.verdicts.samples == sampling.kept_samples(parts_within(contract, next.parts))
 }
 
+// Whether the route has the group's two lines, and the shares that steps 2 and 3 give it.
+spec fn Route.runs_between(self, earlier: Settlement, next: Settlement) -> Bool {
+  has_both_lines = @before.basis is not none and @after.basis is not none
+  @before.is_line_in(earlier.lines, @group)
+    and @after.is_line_in(next.lines, @group)
+    and match @replayed {
+      none => not has_both_lines or earlier.contract is none or next.contract is none
+      some(found) => has_both_lines
+        and next.contract is not none
+        and earlier.contract is some(contract)
+        and is_share(
+          found.samples,
+          contract,
+          parts_before_verdicts(contract, earlier.parts, next.parts),
+          @group,
+        )
+        and is_share(found.verdicts, contract, parts_within(contract, next.parts), @group)
+    }
+}
+
+spec fn is_share(share: Basis?, contract: Contract, parts: [Part], group: Group) -> Bool {
+  samples = sampling.kept_samples(parts)
+  (share is none) == pooling.has_no_share(contract, samples, group)
+    and if share is some(basis) { basis.follows(contract, samples, group) } else { true }
+}
+
+// Whether steps 2 and 3 are at the route's shares, where it has them.
+spec fn Breakdown.follows(self, route: Route) -> Bool {
+  [claims, samples, verdicts, _] = @steps[..] else return true
+  route.replayed is some(found)
+    and claims.after.basis == route.before.basis
+    and samples.after.basis == (found.samples else claims.after.basis)
+    and verdicts.after.basis == (found.verdicts else samples.after.basis)
+}
+
+spec fn Breakdown.owes_nothing_to_parts(self) -> Bool {
+  every step in @steps {
+    if step.cause is :samples | :verdicts { step.amount == 0 }
+  }
+}
+
 proof fn a_line_has_what_is_owed(stage: Stage, lines: [Line], group: Group) {
   require lines.all_distinct(line => line.group), stage.is_line_in(lines, group)
   claim stage.supplier == warranty.supplier_owes(lines, group)
@@ -201,6 +242,33 @@ proof fn kept_evidence_is_counted(
     to,
     sample => basis.draws_on(contract, group, sample.group) and sample.is_supplier_fault,
   )
+}
+
+// If a route names none of the changed parts, steps 2 and 3 keep its share, and so move no money.
+proof fn unnamed_changes_cost_nothing(
+  route: Route,
+  row: Breakdown,
+  changed: [PartChange],
+  earlier: Settlement,
+  next: Settlement,
+) {
+  require earlier.is_sound(), next.is_sound(), route.runs_between(earlier, next)
+  require row.group == route.group, row.follows(route), row.takes_the_steps(earlier, next)
+  require route.replayed is none or changes.are_changes(changed, earlier.parts, next.parts)
+  require every part in changed { not route.names(part, earlier.contract, next.contract) }
+  claim row.owes_nothing_to_parts()
+
+  if route.replayed is some(found) and earlier.contract is some(contract) {
+    before_verdicts = parts_before_verdicts(contract, earlier.parts, next.parts)
+    within = parts_within(contract, next.parts)
+    unnamed_changes_keep_the_share(
+      contract, route.group, route.before, found.samples, before_verdicts, earlier, next,
+    )
+    unnamed_changes_keep_the_share(
+      contract, route.group, route.before, found.verdicts, within, earlier, next,
+    )
+    same_stage_costs_nothing(row, earlier, next)
+  }
 }
 
 // Step 2 or 3 keeps the earlier share, unless a changed part counts in that one or in its own.
