@@ -5,9 +5,11 @@ import io
 import json
 import ./invalid_file { InvalidFile }
 import ./warranty/explanations
+import ./warranty/forms { Form }
 import ./warranty/warranty { Ledger, Settlement }
 
-pub data History { ledger: Ledger, latest: Settlement? }
+// `latest` and `latest_form` are none if nothing has been issued.
+pub data History { ledger: Ledger, latest: Settlement?, latest_form: Form? }
 
 pub data AlreadyIssued { number: Int }
 
@@ -60,7 +62,7 @@ pub fn read_with_previous(folder: Path, number: Int) -> (Settlement?, Settlement
   check_issued(folder, number)
 
   var history = read(folder, number - 1)
-  settlement = read_one(folder, number)
+  (settlement, _) = read_one(folder, number)
   history.ledger.record(settlement)
   (history.latest, settlement)
 }
@@ -78,31 +80,32 @@ fn read(folder: Path, last: Int) -> History {
     result.ledger.has_billed(latest.lines) and latest.is_sound()
   }
 
+  claim if succeeds and result.latest is some(latest) {
+    result.latest_form is some(form) and form.fits(latest)
+  }
+
   claim if succeeds and result.latest is none { result.ledger.has_billed([]) }
 
-  var history = History { ledger: Ledger.new(), latest: none }
+  var history = History { ledger: Ledger.new(), latest: none, latest_form: none }
   for number in 1..=last {
-    settlement = read_one(folder, number)
+    (settlement, form) = read_one(folder, number)
     history.ledger.record(settlement)
     history.latest = settlement
+    history.latest_form = form
   }
 
   history
 }
 
-fn read_one(folder: Path, number: Int) -> Settlement {
+fn read_one(folder: Path, number: Int) -> (Settlement, Form) {
   source = io.read(path_of(folder, number))
-  decode(source) catch e {
+  {
+    settlement = decode(source)
+    form = forms.of_saved(settlement, source)
+    (settlement, form)
+  } catch e {
     fail InvalidFile { file: "settlements/{number}.json", problem: "{e}" }
   }
-}
-
-// Whether an issued settlement is from a build that kept parts. If it has none and no contract,
-// only its file can tell: the earliest builds wrote no list at all, and not an empty one.
-pub fn keeps_parts(folder: Path, issued: Settlement) -> Bool {
-  issued.contract is not none
-    or not issued.parts.is_empty()
-    or json.parse(io.read(path_of(folder, issued.number))).at("parts").has_value()
 }
 
 pub fn add(folder: Path, settlement: Settlement) {

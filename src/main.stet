@@ -125,7 +125,7 @@ fn settle(folder: Path, options: SettleOptions) -> Text {
   claim if succeeds and options.dropped > 0 { archive.add returned _ }
 
   // Every part and revision that it read is on record, so that losing one later is a drop. The
-  // earliest builds kept no parts and no contract.
+  // exception is a settlement of the form `lines_only`, which has no parts and no contract.
   claim if succeeds {
     archive.add returned _
       or (last archive.read returned history
@@ -140,7 +140,6 @@ fn settle(folder: Path, options: SettleOptions) -> Text {
     or archive.last_number failed _
     or archive.read failed _
     or next_settlement failed _
-    or archive.keeps_parts failed _
     or archive.add failed _
     or archive.sync failed _
     or (last archive.read returned history
@@ -172,7 +171,8 @@ fn settle(folder: Path, options: SettleOptions) -> Text {
   if dropped.count() == 0
       and history.latest is some(latest)
       and latest.lines == next.lines
-      and not (changes.has_news(latest.parts, next.parts) and archive.keeps_parts(folder, latest)) {
+      and not (changes.has_news(latest.parts, next.parts)
+        and history.latest_form?.keeps_parts == true) {
     archive.sync(folder)
     return "Nothing has changed since settlement {latest.number}.\n"
   }

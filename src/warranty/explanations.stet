@@ -6,6 +6,7 @@ part explanation_rules, proofs/explanations
 import ./changes { PartChange }
 import ./contracts { Contract }
 import ./costs { Line }
+import ./forms
 import ./groups { Group, Name }
 import ./notes
 import ./pooling { Basis, Pools }
@@ -14,7 +15,7 @@ import ./sampling { Part, State }
 import ./shares { Cost, Money }
 import ./warranty { Settlement }
 
-// `share` stands in for the three before it if either settlement is from an earlier build.
+// `share` stands in for the three before it unless both settlements keep their parts' states.
 pub type Cause = claims | samples | verdicts | contract | share
 
 // Where a group stands before or after a step. It has no basis where it has no line.
@@ -63,8 +64,7 @@ pub fn between(previous: Settlement?, next: Settlement) -> Explanation {
 
   claim result.groups.all_distinct(row => row.group)
 
-  earlier = previous else nothing
-  comparison = Comparison.new(earlier, next)
+  comparison = Comparison.new(previous else nothing, next)
   groups = Set.of(comparison.was.keys() + comparison.now.keys()).keys().sorted()
   rows = groups.map(group => comparison.route(group).break_down())
 
@@ -84,13 +84,13 @@ pub fn between(previous: Settlement?, next: Settlement) -> Explanation {
   }
 
   Explanation {
-    causes: if comparison.replay is none {
-      [:claims, :share]
-    } else {
+    causes: if both_keep_states(previous, next) {
       [:claims, :samples, :verdicts, :contract]
+    } else {
+      [:claims, :share]
     },
     groups: rows.filter(row => row.steps.any(step => step.amount != 0)),
-    parts: if comparison.replay is none { [] } else { changes.between(earlier.parts, next.parts) },
+    parts: changed_parts(previous, next),
   }
 }
 
@@ -118,10 +118,9 @@ pub fn for_group(previous: Settlement?, next: Settlement, group: Group) -> Group
   earlier = previous else nothing
   if not has_line(earlier, group) and not has_line(next, group) { fail Refusal.no_line(group) }
 
-  comparison = Comparison.new(earlier, next)
-  route = comparison.route(group)
+  route = Comparison.new(earlier, next).route(group)
   breakdown = route.break_down()
-  changed = if comparison.replay is none { [] } else { changes.between(earlier.parts, next.parts) }
+  changed = changed_parts(previous, next)
   parts = changed.filter(part => route.names(part, earlier.contract, next.contract))
   prove if are_consecutive(previous, next) and parts.is_empty() {
     breakdown.owes_nothing_to_parts()
@@ -153,14 +152,19 @@ fn counts_in(state: State?, basis: Basis?, terms: Contract?, group: Group) -> Bo
     and share.draws_on(contract, group, part.group)
 }
 
-// What the first settlement is compared with. It has a contract, so that it isn't taken for an
-// earlier build's.
-const nothing = Settlement {
-  number: 0,
-  notes: [],
-  lines: [],
-  contract: Contract { min_samples: 1, markets: Map(), pooling: [] },
+// The first settlement is compared with no parts, so only its own form matters.
+fn both_keep_states(previous: Settlement?, next: Settlement) -> Bool {
+  earlier = previous else return forms.of(next).keeps_states
+  forms.of(earlier).keeps_states and forms.of(next).keeps_states
 }
+
+fn changed_parts(previous: Settlement?, next: Settlement) -> List<PartChange> {
+  if not both_keep_states(previous, next) { return [] }
+  changes.between((previous else nothing).parts, next.parts)
+}
+
+// What the first settlement is compared with. It has no lines, so it needs no replay.
+const nothing = Settlement { number: 0, notes: [], lines: [] }
 
 const no_line = Stage { cost: 0, supplier: 0, basis: none }
 
@@ -262,13 +266,13 @@ fn step(cause: Cause, before: Stage, after: Stage) -> CauseStep {
 // new ones.
 type Replay { samples: Pools, verdicts: Pools }
 
-// Returns none if either settlement is from an earlier build.
+// Returns none unless both settlements keep their contracts and their parts' states.
 fn Replay.between(earlier: Settlement, next: Settlement) -> Replay? {
   claim if earlier.parts.all_distinct(part => part.id) { is_replay(result, earlier, next) }
 
-  contract = try earlier.contract
-  if next.contract is none { return none }
+  if not both_keep_states(earlier, next) { return none }
 
+  contract = earlier.contract else never
   was = changes.states_by_id(earlier.parts)
   covered = next.parts.filter(part => {
     part.state is some(state) and contract.markets.has(state.group.market)

@@ -23,7 +23,7 @@ pub data ValidSample { group: Group, is_supplier_fault: Bool }
 pub data Part {
   id: Name,
   revision: Revision?,
-  state: State? = none,  // Earlier builds saved none.
+  state: State? = none,  // Only a settlement of the `full` form has this (forms.stet).
 }
 
 pub data State { group: Group, outcome: Outcome }

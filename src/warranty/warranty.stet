@@ -6,6 +6,7 @@ import ./books { Books }
 import ./claim_portions { ClaimPortions }
 import ./contracts { Contract }
 import ./costs { Claim, Line }
+import ./forms
 import ./groups { Group }
 import ./notes { Balances, Note, balance, net_change, notes_between }
 import ./pooling { Pools }
@@ -22,7 +23,7 @@ pub data Settlement {
   number: Int,
   notes: List<Note>,
   lines: List<Line>,
-  // Earlier builds saved no contract, and the earliest saved no parts either.
+  // The defaults are for settlements of the older forms, which forms.stet describes.
   parts: List<Part> = [],
   contract: Contract? = none,
 }
@@ -274,11 +275,13 @@ fn are_consistent(lines: [Line]) -> Bool {
     and lines.all(line => line.portions == line.basis.share().split(line.cost))
 }
 
-// Works out each line's share again, from the contract and the parts that were kept.
+// Works out each line's share again, if its form keeps the contract and the parts' states.
 fn Settlement.shares_follow(self) -> Bool {
   claim result == @is_grounded()
 
-  contract = @contract else return @parts.all(part => part.state is none)
+  if forms.is_mixed(self) { return false }
+
+  contract = @contract else return true
   pools = Pools.new(contract, sampling.valid_among(@parts))
   @parts.all(part => part.state is some(state) and contract.markets.has(state.group.market))
     and @lines.all(line => {
@@ -324,8 +327,8 @@ pub spec fn Settlement.lists(self, facts: Facts) -> Bool {
     and sampling.are_parts_of(@parts, facts.samples, facts.verdicts)
 }
 
-// Whether the contract and the parts that it keeps give each line's share. An earlier build kept
-// neither a contract nor any part's state.
+// Whether the contract and the parts that it keeps give each line's share. If its form isn't
+// `full`, it has to have neither a contract nor any part's state.
 pub spec fn Settlement.is_grounded(self) -> Bool {
   contract = @contract else return @parts.all(part => part.state is none)
   @parts.all(part => part.state is some(state) and contract.markets.has(state.group.market))
