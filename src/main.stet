@@ -7,10 +7,10 @@ import printf
 import time
 import ./archive
 import ./inputs
+import ./issuing
 import ./money_cells { CostCell }
 import ./report
 import ./warranty/books { Books }
-import ./warranty/changes
 import ./warranty/drops
 import ./warranty/explanations
 import ./warranty/groups { Group, Name }
@@ -166,15 +166,9 @@ fn settle(folder: Path, options: SettleOptions) -> Text {
     fail error.other("{refusal}. Run preview to list what's dropped, and confirm it with --dropped")
   }
 
-  // Even if no line changes, a drop is issued so that it only has to be confirmed once, and news of
-  // a part so that losing it later is a drop.
-  if dropped.count() == 0
-      and history.latest is some(latest)
-      and latest.lines == next.lines
-      and not (changes.has_news(latest.parts, next.parts)
-        and history.latest_form?.keeps_parts == true) {
+  if not issuing.is_due(history, next, dropped) {
     archive.sync(folder)
-    return "Nothing has changed since settlement {latest.number}.\n"
+    return "Nothing has changed since settlement {history.ledger.last_number}.\n"
   }
 
   archive.add(folder, next)

@@ -1,7 +1,6 @@
 // The parts whose state differs between two settlements.
 pub module
 
-import ./drops
 import ./groups { Name }
 import ./sampling { Part, State }
 
@@ -20,24 +19,6 @@ internal fn between(earlier: [Part], next: [Part]) -> List<PartChange> {
   prove every id: Name { ids.has(id) == (was.get(id) != now.get(id)) }
 
   ids.map(id => PartChange { id, before: was.get(id), after: now.get(id) })
-}
-
-// Whether a part is new, or its highest revision or its state differs. A state that an earlier
-// build didn't keep isn't compared.
-pub fn has_news(earlier: [Part], next: [Part]) -> Bool {
-  // With no news, going back to the earlier parts loses nothing.
-  claim result or drops.lost_parts(next, earlier).is_empty()
-
-  if earlier == next { return false }  // This usual case needs no index.
-
-  by_id = earlier.group_by(part => part.id)
-  not next.all(part => {
-    by_id.get(part.id) is some(kept) and kept.any(each => is_up_to_date(each, part))
-  })
-}
-
-fn is_up_to_date(kept: Part, part: Part) -> Bool {
-  kept.revision == part.revision and (kept.state is none or kept.state == part.state)
 }
 
 internal fn states_by_id(parts: [Part]) -> Map<Name, State> {
