@@ -8,7 +8,8 @@ import ./helpers/commands {
   commands_for_next, expect_all_refuse, issue_first, issue_second, refused, settle_and_appeal,
   settle_in_brief,
 }
-import ./helpers/files { add_row, change_file, edit_settlement, first_settlement }
+import ./helpers/files { add_row, change_file, edit_settlement }
+import ./helpers/golden { first_lines_only }
 
 test "settlement 10 counts as later than 9, and other files are ignored" with scenarios {
   with_example(() => {
@@ -98,7 +99,7 @@ test "a case whose settlements can't be listed is never taken for a new one" wit
       :link_loop => file_details.make_symlink("settlements", "case/settlements")
       :plain_file => write_file("case/settlements", "")
       :no_access => {
-        write_file("case/settlements/1.json", first_settlement)
+        write_file("case/settlements/1.json", first_lines_only)
         file_details.chmod("case/settlements", 0o300)
       }
     }
@@ -112,10 +113,10 @@ test "a case whose settlements can't be listed is never taken for a new one" wit
 test "nothing is issued on top of a settlement that was copied or cut short" with scenarios {
   with_example(() => {
     settle_and_appeal()
-    write_file("case/settlements/2.json", first_settlement)
+    write_file("case/settlements/2.json", first_lines_only)
     expect run_command(issue_second) == refused("expected settlement 2, but found settlement 1")
 
-    write_file("case/settlements/2.json", first_settlement[..100])
+    write_file("case/settlements/2.json", first_lines_only[..100])
     expect run_command(issue_second)
       == refused("settlements/2.json: must be JSON, but ends too soon")
     expect not io.exists("case/settlements/3.json")

@@ -1,18 +1,18 @@
-// Going on from the settlements that earlier builds issued.
+// Going on from a settlement that a past build saved. The forms are in warranty/forms.stet.
 import server/scenarios { CommandResult, run_command, write_file }
 import ../main { with_example }
 import ./helpers/commands {
   explained, first_report, issue_first, issue_second, settle_and_appeal, settle_in_brief,
   unchanged_since, unconfirmed,
 }
-import ./helpers/files {
-  add_claim_and_renegotiate, add_row, change_file, first_settlement, first_with_no_samples,
-  first_with_parts, first_with_spaced_region, remove_rows,
+import ./helpers/files { add_claim_and_renegotiate, add_row, change_file, remove_rows }
+import ./helpers/golden {
+  first_lines_only, first_with_no_samples, first_with_parts, first_with_spaced_region,
 }
 
-test "a settlement that an earlier build issued is still accepted" with scenarios {
+test "a settlement of either older form is still accepted" with scenarios {
   with_example(() => {
-    write_file("case/settlements/1.json", each(first_settlement, first_with_parts))
+    write_file("case/settlements/1.json", each(first_lines_only, first_with_parts))
     expect run_command("show case 1") == CommandResult { stdout: "Settlement 1\n\n{first_report}" }
     expect run_command(issue_second) == unchanged_since(1)
   })
@@ -41,12 +41,12 @@ test "a settlement that was issued with unseen characters in its names still ope
 
 type PartNews = part | revision | state
 
-test "after an earlier build's settlement, just what that build kept is compared" with scenarios {
+test "after a settlement of an older form, just what that form keeps is compared" with scenarios {
   with_example(() => {
     keeps_parts = each(false, true)
     write_file(
       "case/settlements/1.json",
-      if keeps_parts { first_with_parts } else { first_settlement },
+      if keeps_parts { first_with_parts } else { first_lines_only },
     )
     news = each(PartNews.all)
     match news {
@@ -64,8 +64,7 @@ test "after an earlier build's settlement, just what that build kept is compared
   })
 }
 
-test "an earlier build that had no parts to keep isn't taken for one that kept none"
-    with scenarios {
+test "a settlement that had no parts to keep isn't taken for one of lines only" with scenarios {
   with_example(() => {
     write_file("case/settlements/1.json", first_with_no_samples)
     write_file("case/claims.csv", "id,market,month,cost\nC5,US,2026-03,1000.00\n")
@@ -74,16 +73,16 @@ test "an earlier build that had no parts to keep isn't taken for one that kept n
   })
 }
 
-test "a part counts once, and not at all after an earlier build's settlement" with scenarios {
+test "a part counts once, and not at all after a settlement of lines only" with scenarios {
   with_example(() => {
     expect run_command(issue_first).exit_code == 0
-    is_earlier_build = each(false, true)
-    if is_earlier_build { write_file("case/settlements/1.json", first_settlement) }
+    is_lines_only = each(false, true)
+    if is_lines_only { write_file("case/settlements/1.json", first_lines_only) }
 
     remove_rows("claims.csv", "C5")
     remove_rows("samples.csv", "P8")
     remove_rows("verdicts.csv", "P8")
-    (parts, listed) = if is_earlier_build { (0, "") } else { (1, "Dropped part P8\n") }
+    (parts, listed) = if is_lines_only { (0, "") } else { (1, "Dropped part P8\n") }
     expect run_command("preview case").stdout.ends_with(".\n\nDropped claim C5\n{listed}")
     expect run_command(issue_second) == unconfirmed(1, parts, 0)
     expect run_command("{issue_second} --dropped {1 + parts}").stdout.ends_with("""
@@ -116,11 +115,11 @@ const share_explained = """
 
   """
 
-test "next to an earlier build's settlement, the last three causes are one" with scenarios {
+test "next to a settlement that keeps no states, the last three causes are one" with scenarios {
   with_example(() => {
     settle_and_appeal()
     add_claim_and_renegotiate()
-    write_file("case/settlements/1.json", each(first_settlement, first_with_parts))
+    write_file("case/settlements/1.json", each(first_lines_only, first_with_parts))
     expect explained("1").last() == "Total 1225.25 0.00 1225.25"
     expect run_command("explain case").stdout
       == "Preview of settlement 2 explained\n\n{share_explained}"
@@ -144,7 +143,7 @@ test "next to an earlier build's settlement, the last three causes are one" with
 
 test "a part that went uncompared is kept by the next settlement that's issued" with scenarios {
   with_example(() => {
-    write_file("case/settlements/1.json", first_settlement)
+    write_file("case/settlements/1.json", first_lines_only)
     add_row("samples.csv", "P9,US,2026-03,accepted")
     expect run_command(issue_second) == unchanged_since(1)
 

@@ -22,8 +22,8 @@ pub fn example_contract() -> Contract {
   }
 }
 
-// Leaves out what a build from before explanations didn't keep.
-pub fn from_earlier_build(settlement: Settlement) -> Settlement {
+// Returns the settlement in the form `with_parts`, which has no contract and no parts' states.
+pub fn without_states(settlement: Settlement) -> Settlement {
   parts = settlement.parts.map(part => Part { ..part, state: none })
   Settlement { ..settlement, parts, contract: none }
 }

@@ -4,7 +4,7 @@ import ./changes { PartChange }
 import ./contracts { Area, Contract, Percent, Period, Step }
 import ./costs { Claim }
 import ./explanations { Explanation }
-import ./fixtures { example_contract, from_earlier_build }
+import ./fixtures { example_contract, without_states }
 import ./groups { Group }
 import ./refusals { Refusal }
 import ./sampling { Finding, Sample, State, Verdict }
@@ -328,10 +328,10 @@ fn explain_and_compare(earlier: Case, today: Case, previous: Settlement?, next: 
   merged = amounts
     .map(((group, row)) => (group, copy [row[0], row[1..].sum()][..]))
     .filter(((_, row)) => row.any(cents => cents != 0))
-  brief = explanations.between(previous, from_earlier_build(next))
+  brief = explanations.between(previous, without_states(next))
   expect brief.in_cents() == merged and brief.parts.is_empty()
   if previous is some(settlement) {
-    expect explanations.between(from_earlier_build(settlement), next) == brief
+    expect explanations.between(without_states(settlement), next) == brief
   }
 }
 

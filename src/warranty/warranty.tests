@@ -1,4 +1,4 @@
-import ./fixtures { example_contract, from_earlier_build, group }
+import ./fixtures { example_contract, without_states, group }
 import ./sampling { State }
 
 // January has two supplier faults in three samples, and February has one in four.
@@ -146,7 +146,7 @@ test "an earlier settlement that doesn't add up is refused" {
   var ledger = Ledger.new(), first = ledger.settle(example_contract(), example_facts())
 
   // Without a contract, no damage is refused just because a share doesn't follow from it.
-  if each(false, true) { first = from_earlier_build(first) }
+  if each(false, true) { first = without_states(first) }
 
   unbilled = Line {
     ..first.lines[0],

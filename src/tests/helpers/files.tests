@@ -31,12 +31,6 @@ pub fn edit_settlement(number: Int, change: fn(edit Settlement)) {
   write_file("case/settlements/{number}.json", json.encode(settlement))
 }
 
-// Earlier builds issued these. Users have such files, so don't write them again to pass a test.
-pub const first_settlement: [u8] = embed "../../golden/1.json"
-pub const first_with_parts: [u8] = embed "../../golden/1_with_parts.json"
-pub const first_with_no_samples: [u8] = embed "../../golden/1_with_no_samples.json"
-pub const first_with_spaced_region: [u8] = embed "../../golden/1_with_spaced_region.json"
-
 pub fn add_claim_and_renegotiate() {
   add_row("claims.csv", "C6,DE,2026-01,100.01")
   change_file("contract.json", `"min_samples": 3`, `"min_samples": 5`)
