@@ -150,7 +150,7 @@ pub fn portions_csv(listed: [ClaimPortions]) -> Text {
 
 const needs_quotes = ascii_set(",\"\r\n")
 
-// csv.Writer would also quote a name that starts with a byte-order mark.
+// Only a name can need quotes. Passing every cell through csv.Writer makes `portions` slower.
 fn csv_cell(name: Str) -> Text {
   if name.find_in(needs_quotes) is none { return name }
   "\"{name.replace(`"`, `""`)}\""
