@@ -1,23 +1,107 @@
 # Warranty Shares From Samples
 
-A Stet library that resettles warranty costs between a carmaker and its supplier, and a small command that drives it.
+This program works out how much of a carmaker's warranty costs its supplier has to pay, and corrects the bill when the evidence changes. It's a command, and a Stet library that other programs can use.
 
-Claims and returned parts are grouped by market and production month. The share of a group's valid samples that are the supplier's fault is applied to all of that group's claims. When a verdict is overturned or a sample is thrown out, groups that have become too small are pooled, and each group whose bill changes gets a debit or a credit note. [NOTES.md](NOTES.md) has the choices that were made where [SPEC.md](SPEC.md) is silent.
+Each repair under warranty is a *claim*, and has a cost. Only a few of the parts that failed come back to be examined. Those are the *samples*, and each gets a *verdict* on whose fault it was. Claims and samples are put in *groups* by market and production month. If two of a group's three samples are the supplier's fault, the supplier's *share* is two thirds, and it pays that much of all the group's claims.
 
-## The command
+A *settlement* is the bill. It has a *line* for each group that has claims, which splits their cost into the supplier's *portion* and the carmaker's. When a verdict is overturned or a sample is thrown out, the next settlement has a *debit note* for each group where the supplier owes more, and a *credit note* for each where it owes less.
+
+## From four files to a settlement
+
+A *case* is a folder with four files. These are the ones in [example/](example).
+
+**claims.csv** has a row for each claim.
+
+```csv
+id,market,month,cost
+C1,DE,2026-01,500.00
+C2,DE,2026-01,400.00
+C3,DE,2026-02,400.00
+C4,FR,2026-01,250.50
+C5,US,2026-03,1000.00
+```
+
+**samples.csv** has a row for each part that came back. Its status is `accepted`, or `thrown_out` if it mustn't count.
+
+```csv
+part,market,month,status
+P1,DE,2026-01,accepted
+P2,DE,2026-01,accepted
+P3,DE,2026-01,accepted
+P4,DE,2026-02,accepted
+P5,DE,2026-02,accepted
+P6,DE,2026-02,accepted
+P7,DE,2026-02,accepted
+P8,FR,2026-01,accepted
+```
+
+**verdicts.csv** has what was found, which is `supplier`, `carmaker` or `no_fault_found`. A part's first verdict is usually *revision* 1. An appeal adds a row with a higher revision, and the highest stands. A sample is *valid*, and so counts, if it has a verdict and isn't thrown out. The carmaker pays for a valid sample in which no fault was found.
+
+```csv
+part,revision,finding
+P1,1,supplier
+P2,1,supplier
+P3,1,carmaker
+P4,1,supplier
+P5,1,carmaker
+P6,1,no_fault_found
+P7,1,carmaker
+P8,1,supplier
+```
+
+**contract.json** has what the two sides agreed.
+
+```json
+{
+  "min_samples": 3,
+  "markets": {"DE": "Europe", "FR": "Europe", "US": "America"},
+  "pooling": [
+    {"area": "market", "period": "quarter"},
+    {"area": "region", "period": "year"}
+  ],
+  "fallback_percent": 40
+}
+```
+
+Here a group needs three valid samples to set its own share. A group with fewer is *pooled*, which means that it takes its share from all the valid samples in a wider pool. It tries the `pooling` steps in order: first its market in the same quarter, and then its region in the same year. `markets` gives each market's region. If no pool has three either, the supplier pays the *fallback* of 40%.
+
+### The first settlement
+Build the command, copy the example, and settle it. `--after` is the last settlement that you sent out, and `--billed` is what you've billed so far, so both start at 0.
 
 ```sh
 stet build
 cp -r example tmp/case
-tmp/main settle tmp/case --after 0 --billed 0  # Issues settlement 1. The supplier pays 1225.25.
+tmp/main settle tmp/case --after 0 --billed 0
+```
 
-# Overturn one verdict, and throw out one sample.
+```text
+Settlement 1
+
+Group       Claims     Cost  Supplier  Carmaker  Supplier's share
+DE 2026-01       2   900.00    600.00    300.00  2/3 of its own samples
+DE 2026-02       1   400.00    100.00    300.00  1/4 of its own samples
+FR 2026-01       1   250.50    125.25    125.25  4/8 pooled by region and year
+US 2026-03       1  1000.00    400.00    600.00  40.00% fallback
+Total            5  2550.50   1225.25   1325.25
+
+Group       Note   Amount
+DE 2026-01  debit  600.00
+DE 2026-02  debit  100.00
+FR 2026-01  debit  125.25
+US 2026-03  debit  400.00
+
+The supplier pays 1225.25.
+```
+
+France has one sample, so it takes its share from all eight in Europe. America has none, so the fallback applies there. The settlement is now *issued*: it's kept as tmp/case/settlements/1.json, and the command never changes it.
+
+### An appeal
+Say that the verdict on P4 is overturned, and that P3 is thrown out. Change the files, and settle again.
+
+```sh
 echo P4,2,carmaker >> tmp/case/verdicts.csv
 sed '/^P3,/s/accepted/thrown_out/' example/samples.csv > tmp/case/samples.csv
-
-tmp/main preview tmp/case                            # Prints settlement 2 without issuing it.
-tmp/main settle tmp/case --after 1 --billed 1225.25  # Issues it, as tmp/case/settlements/2.json.
-tmp/main show tmp/case 2                             # Prints it again.
+tmp/main settle tmp/case --after 1 --billed 1225.25
 ```
 
 ```text
@@ -38,25 +122,93 @@ FR 2026-01  credit   17.89
 The supplier gets back 417.89.
 ```
 
-A case's folder has four files, as [example/](example) does. **They hold everything to date, and not just what's new:** a claim that's left out is credited back, once you've confirmed that.
+DE 2026-01 has only two valid samples left, so it's pooled now. The lines restate the whole bill, and the notes have just the difference from settlement 1.
 
-| File | Holds |
-|-|-|
-| claims.csv | `id`, `market`, `month` and `cost` |
-| samples.csv | `part`, `market`, `month` and `status`, which is `accepted` or `thrown_out` |
-| verdicts.csv | `part`, `revision` and `finding`, which is `supplier`, `carmaker` or `no_fault_found`. A part's highest revision stands |
-| contract.json | `min_samples` that set a share, `markets` with the region of each, the `pooling` steps in order, and an optional `fallback_percent` |
+To see a settlement before you issue it, run `tmp/main preview tmp/case`. To print one again, run `tmp/main show tmp/case 2`.
 
-A pooling step has an `area` (`market`, `region` or `all_markets`) and a calendar `period` (`month`, `quarter`, `half_year`, `year` or `all_months`).
+**The files hold everything to date, and not just what's new.** A claim that's left out is credited back, once you've [confirmed that](#confirming-what-was-dropped).
 
-End each CSV file with a line break, or it may be refused as cut short. The files have these limits:
+**Take `--after` and `--billed` from what you sent out, and never from the folder** or from a refusal's message. They're there to notice a settlement that was lost or edited.
+
+## What's proved, and what's only tested
+
+The compiler checks a proof for every possible input, while a test only tries some. The proofs start from the contract, the claims, the samples and the verdicts as they were read. Reading them from your files and printing the answers are only tested.
+
+This is proved of every settlement that's worked out:
+- Every claim is listed once, in its own group. Each group that has claims gets one line, and no other group gets any.
+- Only valid samples count, each by its highest revision.
+- A group sets its own share only if it has enough valid samples. Otherwise it takes the first pool that has enough, and the fallback only if none has.
+- The two portions add up to the costs exactly, in each group and in total. The supplier's portion is its share of the group's cost, to the nearest cent.
+- Nobody is charged twice. A group gets at most one note. With its notes in the earlier settlements that were read, that comes to just what the supplier owes for it now.
+- The settlement keeps the contract and what became of each part, and passes the checks that later runs will make of it.
+- The calculation is refused just when a claim or a part is listed twice, a part has two verdicts with one revision, a verdict has no sample, a market isn't in the contract, the costs' total is too large, or a group with claims has no share. The reason that it gives is true.
+
+This is proved of `settle`:
+- It saves just the settlement that was worked out, in a form that reads back the same.
+- A settlement that it issues has the number after `--after`. `--billed` plus its debit notes less its credit notes is exactly what the supplier owes now.
+- Of the claims and parts that the newest settlement lists, the next one [drops](#confirming-what-was-dropped) exactly as many as `--dropped` confirms. If you confirm any, and the run succeeds, a settlement is issued.
+- If it succeeds and issues nothing, no note was due. The newest settlement then has every part that was read, at that revision or a higher one, unless it has no parts and no contract, as in the [oldest form](#settlements-from-older-builds).
+- If those three options are right, it can only fail over its files or what they hold.
+
+This is proved of the amounts that `explain` works out, which put each note down to its causes:
+- They follow the [four steps](#explaining-the-notes) below. A group's amounts add up exactly to its note, or to zero if it has none. Every group that has a note has one row.
+- A cause in which nothing changed gets 0.00.
+- Where samples or verdicts moved money, that group's own explanation names at least one part.
+
+This is proved of the list that `portions` works out, which splits each single claim:
+- Every claim has exactly one row, whose two portions add up to its cost. Each is less than a cent from that side's exact share.
+- On each side, a group's rows add up exactly to its line in the settlement.
+- It's refused just when the settlement's calculation is.
+
+The compiler also checks that the command has no way to replace or remove a file, and that `preview`, `explain` and `portions` write none.
+
+These are only tested:
+- The command line and the four files are read correctly, and damaged files are refused.
+- The files in settlements/ are found and read, and the older forms are told apart.
+- A change that moves no money is issued [when it should be](#when-a-settlement-is-issued), and unchanged files aren't.
+- `preview` checks your books and lists the drops, and wrong books are refused even if nothing has changed.
+- The printed reports, their totals and their order are right, and so are the refusals' wording and the exit codes.
+- The order of the files' rows makes no difference.
+- An explanation lists the right parts, has a row for a group whose amounts cancel, and stays as its preview had it.
+- The right claims get a group's odd cents, and `portions` is refused with `preview`'s message.
+- A kill, a power loss or two runs at once never issue half a settlement, or the same one twice.
+
+The tests also compare settlements, explanations and portions with a separate, slow model, over generated histories of claims and appeals.
+
+## The details
+
+### Limits of the files
+A pooling step has an `area` (`market`, `region` or `all_markets`) and a calendar `period` (`month`, `quarter`, `half_year`, `year` or `all_months`). `fallback_percent` may be left out, and then a group that needs it stops the whole settlement.
+
+End each CSV file with a line break, or it may be refused as cut short. Some mistakes aren't caught:
 - A cut between rows, a stray quote in an ignored column, or a cost's comma before a named extra column can go unnoticed.
 - Any year is accepted, and a `fallback_percent` of 0.4 means 0.4%.
 - The case mustn't change during a run, or a mixture of old and new files may be settled.
-- A file that's a link to outside its case is refused.
+
+A file that's a link to outside its case is refused.
+
+### Agreeing with your books
+`settle` always needs `--after N --billed AMOUNT`. AMOUNT is all your debit notes less all your credit notes so far, written as a cost is. Unless both agree exactly with settlements/, the run is refused, even if nothing has changed. If a settlement was lost or edited, restore its file. `preview` takes both options or neither, and checks them in the same way.
+
+### Confirming what was dropped
+Today's files are compared with the ones that the newest settlement was made from.
+- A claim is dropped if its id is gone. A new cost, market or month is no drop.
+- A part, valid or not, is dropped if it's gone from samples.csv, or if it had a verdict and now has none with that highest revision or a higher one. Throwing a sample out is no drop.
+
+`preview` ends with a line for each, such as `Dropped claim C4` or `Dropped part P4`. `settle` is refused unless `--dropped K`, which is 0 if left out, is exactly how many there are. It confirms only a count, and not which ones.
+
+**The loss of a row that no successful `settle` has read isn't noticed.** Nor is an old copy of a file that only brings back a sample's earlier status, or a finding that's changed without a new revision. Both are settled like any other change.
+
+### When a settlement is issued
+The first settlement is always issued. After that, `settle` says that nothing has changed unless one of these has happened, even if it moves no money:
+- A line has changed, in its claims' ids, its cost or its share.
+- You've confirmed a drop, so that you needn't confirm it again.
+- A part is new, or has another highest revision or *state*, so that losing it later is a drop. A part's state is its group, and either that it's thrown out, the finding that stands, or that it awaits a verdict.
+
+So a new contract that changes no line isn't issued by itself, and shows in the explanation of the next settlement that is. New costs that keep their group's total aren't issued either, although they change the list of [each claim's portions](#booking-each-claim).
 
 ### Explaining the notes
-`explain CASE N` compares settlement N with the one before it, or the first with nothing, and reads only settlements/. `explain CASE` explains what `preview` would show. Neither saves anything. For the settlement above, `tmp/main explain tmp/case 2` prints:
+`explain CASE N` compares settlement N with the one before it, or the first with nothing, and reads only settlements/. `explain CASE` explains what `preview` would show. Neither saves anything. For the appeal in the example, `tmp/main explain tmp/case 2` prints:
 
 ```text
 Settlement 2 explained
@@ -72,16 +224,16 @@ Part P4: DE 2026-02 supplier -> DE 2026-02 carmaker
 ```
 
 Each group is taken from its earlier line to its new one in four steps, which pool and round as a settlement does. A step's amount is the change in the supplier's portion, and is negative for a credit.
-1. Claims: the new cost, at the earlier share.
-2. Samples: the new parts, under the earlier contract. A part that's valid in both settlements keeps its earlier finding.
-3. Verdicts: the new findings too.
-4. Contract: the new contract too.
+1. Claims takes the new cost, at the earlier share.
+2. Samples takes the new parts, under the earlier contract. A part that's valid in both settlements keeps its earlier finding.
+3. Verdicts takes the new findings too.
+4. Contract takes the new contract too.
 
 **The order of the steps affects the split,** though never the note. Above, P4's new verdict moves 150.00 in DE 2026-01 only because losing P3 has already pooled that group. Had Verdicts come first, all 300.00 would be under Samples.
 
 In steps 2 and 3, parts from markets that the earlier contract lacks don't count, and if it gives no share, the previous step's stands. A group with a line in only one of the two settlements has its whole amount under Claims. A group has a row if any of its amounts isn't zero.
 
-Each part whose state changed is listed. A state is `absent`, or the part's group followed by `thrown_out`, else its standing finding, else `pending`.
+Each part whose state changed is listed. A part is `absent` if it isn't among the samples, and `pending` if it awaits its first verdict.
 
 With `--group`, the table has one group's steps, and only the changed parts that count in one of its shares are listed. `tmp/main explain tmp/case 2 --group "DE 2026-02"` prints:
 
@@ -98,12 +250,12 @@ Contract  400.00      0.00  0/4 of its own samples
 Part P4: DE 2026-02 supplier -> DE 2026-02 carmaker
 ```
 
-Settlements from before `explain` existed don't keep their contract or their parts' states. If either of the two is such a one, steps 2 to 4 are a single step, Share, and no parts are listed.
+If either settlement has one of the [older forms](#settlements-from-older-builds), steps 2 to 4 are a single step, Share, and no parts are listed.
 
 ### Booking each claim
 `portions CASE` prints CSV with each side's portion of every claim, for the settlement that `preview` would show. It saves nothing, and is refused whenever `preview CASE` is.
 
-**Take the list right after `settle`, before you change the files.** It's always for today's files, even if they differ from the last settlement's, and an earlier list can't be printed again from settlements/. For the settlement above, `tmp/main portions tmp/case` prints:
+**Take the list right after `settle`, before you change the files.** It's always for today's files, even if they differ from the last settlement's, and an earlier list can't be printed again from settlements/. After the appeal in the example, `tmp/main portions tmp/case` prints:
 
 ```text
 id,market,month,cost,supplier,carmaker
@@ -116,25 +268,18 @@ C5,US,2026-03,1000.00,400.00,600.00
 
 The rows are in order of market, month, and id as text. Ids and markets are unchanged, and only quoted if they have a comma, a quote or a line break. So import them as text, or a spreadsheet may turn `007` into 7, or run `=1+1` as a formula.
 
-**A group's rows add up exactly to its line in the settlement,** so a row can be a cent away from what you'd get by rounding that claim alone. The supplier's portions are rounded down, and the cents that are left go to the claims that lost the most, or to the first ids in a tie. At a share of a half, four claims of 100.01 give the supplier 50.01, 50.01, 50.00 and 50.00, which is the 200.02 that it's billed. Adding or changing a claim can therefore move a cent in another row of its group.
+**A group's rows add up exactly to its line in the settlement,** so a row can be a cent away from what you'd get by rounding that claim alone. The supplier's portions are rounded down, and the cents that are left go to the claims that lost the most, or to the first ids in a tie. Adding or changing a claim can therefore move a cent in another row of its group.
 
-If claims' costs change and their group's total doesn't, the portions change although `settle` issues nothing.
+### The settlements that are kept
+Every run checks each earlier settlement that it reads. It has to have the next number, and list no claim, part or group twice. Each line needs claims, and portions that follow from its cost and its share. Unless the form is an older one, that share has to follow from the contract and the parts that were kept. The notes have to follow from the portions and from the settlements before it.
 
-### Agreeing with your books
-`settle` always needs `--after N --billed AMOUNT`. N is the last settlement that you sent out, or 0. AMOUNT is all your debit notes less all your credit notes so far, written as a cost is. **Take both from what you sent out, and never from the folder** or from a refusal's message, or the folder is only compared with itself.
+**An edit that passes these checks and keeps the supplier's total still isn't noticed.** `show` and `explain` don't check your books, so they miss one that changes the total too. These edits get through:
+- Costs can be changed, with portions and notes to match, which can shift an amount between groups. So can shares, if the contract or the parts are changed to match, or the settlement has an older form or is made to look like one.
+- A part's state or a term of the contract can be changed if no line's share changes. That moves no money, but can change explanations.
+- A claim's id can be removed or renamed, a part's revision lowered, or a part that counts in no share removed. That can hide a drop.
 
-Unless both agree exactly with settlements/, the run is refused, even if nothing has changed. If a settlement was lost or edited, restore its file. `preview` takes both options or neither, and checks them in the same way.
-
-### Confirming what was dropped
-Today's files are compared with the ones that the newest settlement was made from.
-- A claim is dropped if its id is gone. A new cost, market or month is no drop.
-- A part, valid or not, is dropped if it's gone from samples.csv, or if it had a verdict and now has none with that highest revision or a higher one. Throwing a sample out is no drop.
-
-`preview` ends with a line for each, such as `Dropped claim C4` or `Dropped part P4`. `settle` is refused unless `--dropped K`, which is 0 if left out, is exactly how many there are. It confirms only a count, and not which ones. A confirmed drop is issued even if no line changes, so you confirm it only once.
-
-A new part, or a change to a part's state or highest revision, is issued even if no line changes, so that losing it later is a drop.
-
-**The loss of a row that no successful `settle` has read isn't noticed.** Settlements from before `--dropped` existed don't keep their parts, so after one of those only claims are compared.
+### Settlements from older builds
+Settlements that past builds saved still open, but they keep less. The oldest form, from before `--dropped` existed, has no parts, so after one of those only claims are compared. The next, from before `explain` existed, has each part's id and highest revision, but no states and no contract. What the newest settlement didn't keep goes uncompared until something else is issued.
 
 ### Failures and speed
 The exit code is 1 if input is refused or a file can't be read or saved, 2 for a wrong command line, and 3 if the report couldn't be printed. It's safe to run `settle` again after a failure, with the same options. If the first run did issue its settlement, the second is refused, and `show` prints the one that you have yet to send out.
@@ -143,7 +288,7 @@ A million claims take about a second and 400 MB to settle, preview or explain, a
 
 ## The library
 
-The library is [src/warranty/](src/warranty), and does no input or output. Add it to another project with `stet add PATH/src/warranty acme/warranty`, using any scope for `acme`. Record the earlier settlements in a `Ledger`, in order, and ask it for the next. Both calls fail with a `Refusal` that says what's wrong, and a `Settlement` can be kept as JSON.
+The library is [src/warranty/](src/warranty), and does no input or output. Add it to another project with `stet add PATH/src/warranty acme/warranty`, using any scope for `acme`. The facts are the claims, the samples and the verdicts. Record the earlier settlements in a `Ledger`, in order, and ask it for the next. Both calls fail with a `Refusal` that says what's wrong, and a `Settlement` can be kept as JSON.
 
 ```stet
 import time
@@ -215,78 +360,4 @@ fn book(ledger: Ledger, contract: Contract, facts: Facts) {
 }
 ```
 
-## What's proved, and what's only tested
-
-The proofs are about the contract and the facts as they reach the library. Reading them from your files and printing the answers are only tested.
-
-Proved, for every settlement that `Ledger.settle` returns:
-- Every claim is listed once, in its own group. Each group that has claims gets one line, and no other group gets any.
-- A group sets its own share only if it has enough valid samples. Otherwise it takes the first of the contract's pools that has enough, and the fallback only if none has.
-- Only samples that have a verdict and weren't thrown out are counted, each by its latest verdict.
-- The two portions add up to the claim costs exactly, in each group and in total. The supplier's portion is its share of the group's cost, to the nearest cent.
-- A group gets at most one note, so never both a debit and a credit. All its notes so far add up to just what the supplier owes for it now, provided that every earlier settlement was recorded in the ledger.
-- The settlement keeps the contract, and each part's state as the facts give it.
-- `Ledger.record` accepts the settlement, if that ledger has recorded nothing since.
-
-Proved about refusals:
-- `Ledger.settle` refuses just when a claim or a part is listed twice, a part has two verdicts with one revision, a verdict has no sample, a market isn't in the contract, the costs' total is too large, or a group with claims has no share. The reason that it gives is true, down to the claim, part, market or group that it names.
-- `Ledger.record` accepts a settlement just when it passes the checks under "Checked on every run" below. Otherwise it says whether the number or the contents are wrong, and leaves the ledger as it was.
-- These two calls and `Ledger.portions` always end, and don't panic unless memory runs out or 2^63 - 1 settlements have been recorded.
-
-Proved about the library's two checks:
-- `Ledger.check_books` passes just when the number is the last that was recorded, and the amount is all the recorded debit notes less the credit notes.
-- Given two settlements that `Ledger.settle` made, `drops.between` finds just the claims and parts that were dropped between their facts. `confirm` passes just when it's given their exact count.
-
-Proved about explanations, of two settlements that a ledger accepts one after the other:
-- Each group that's explained takes the steps above, each at the share that its contract and its parts give.
-- A group's causes add up exactly to its note, or to zero if it has none. Every group that has a note has a row, and none has two.
-- A cause in which nothing changed gets 0.00. That is:
-  - Claims, if the group has a line with the same cost in both settlements.
-  - Samples, if the same parts are valid in the same groups.
-  - Verdicts, if no part that's valid in both has a new finding.
-  - Contract, if the contract is the same.
-  - Share, if the group's share has the same counts and pool, or the same fallback.
-- Where Samples or Verdicts isn't zero, that group's own explanation names at least one part.
-- One group's explanation is refused just when neither settlement has a line for it.
-
-Proved about the list that `Ledger.portions` returns:
-- Every claim has exactly one row, with its own id, group and cost, and there are no other rows.
-- A row's two portions add up to its cost, and each is less than a cent from that side's exact share, at the share that `Ledger.settle` gives its group.
-- On each side, a group's rows add up exactly to its line in that settlement.
-- It's refused just when `Ledger.settle` is, for a reason that's true.
-
-Proved about the command:
-- `settle` saves just what `Ledger.settle` returned, and only if it can be recorded after the settlements that were read. The JSON that it writes reads back as the same settlement.
-- If `settle` succeeds without issuing anything, no note was due. The newest settlement then lists every part that was read, at that revision or a higher one, so losing one later is a drop. That's left out if it lists no parts and has no contract, as the earliest builds saved them.
-- A settlement that's issued has the number after `--after`. `--billed` plus its debit notes less its credit notes is exactly what the supplier owes now.
-- Of the claims and parts that the newest settlement's file lists, the next one drops exactly as many as `--dropped` confirms. If you confirm any, and the run succeeds, a settlement is issued.
-- If `--after` and `--billed` agree with settlements/, and `--dropped` is the right count, `settle` is only refused over its files or its facts.
-- `explain` only compares settlements whose portions and shares pass the checks below, and only if the later one's notes make up the difference between them.
-
-The compiler also checks that the command has no way to replace or remove a file, and that `preview`, `explain` and `portions` write none.
-
-Checked on every run, for each earlier settlement that's read:
-- It has the next number.
-- No claim, part or group is listed twice, and every line has claims.
-- Each line's portions follow from its cost and its share, and the costs' total isn't too large.
-- Each line's share, with its counts and its pool, is the one that its contract and its parts' states give, and that contract has all their markets. This is left out for a settlement that keeps neither, as earlier builds saved them.
-- Its notes are in order, with no group twice, and follow from its portions and from the settlements before it.
-
-**An edit that passes these checks and keeps the supplier's total still isn't noticed.** `show` and `explain` don't check your books, so they miss one that changes the total too. These edits get through:
-- Changing lines' costs, with portions and notes to match, since single claims' costs aren't kept. That can shift an amount from one group to another.
-- Changing shares in the same way, together with the contract or the parts that give them.
-- Changing a part's state or a term of the contract so that no line's share changes, as from `carmaker` to `no_fault_found`. That moves no money, but can change the explanations of this settlement and the next.
-- Removing or renaming a claim's id, lowering a part's revision, or removing a part that counts in no share. That can hide a drop.
-- Changing the shares of a settlement from an earlier build, or of one that's made to look like it by removing its contract and all its parts' states.
-
-Only tested:
-- Reading the command line, the contract and the CSV files, handing them to the library, and finding and reading the files in settlements/, including one from an earlier build. That covers refusing a file that's cut short, text under a blank heading, and a name with an unseen character at one end.
-- That a part's new state is issued, and that unchanged files, or a new contract that changes no line, aren't. Telling a build that kept no parts from one that had none to keep.
-- That `preview` makes the same check of your books, and lists the drops in order. That wrong books are refused even if nothing has changed.
-- The printed reports and their totals, the wording of refusals, and the exit codes. An explanation's list of `causes`, and looking up its amounts with `amount` and `total`.
-- That lines are in order of market and month, and that the order of the files' rows makes no difference to a settlement or to the list of portions.
-- That an issued settlement's explanation never changes, and is the one that its preview had. Which parts an explanation lists, the order of its rows, and that a group whose amounts cancel has a row.
-- The order of the list of portions, and which claims get the cents that are left. The CSV that `portions` prints, and that it's refused with `preview`'s message.
-- That a kill, a power loss or two runs at once never issue half a settlement, or the same one twice.
-
-The tests also compare settlements, explanations and portions with a separate, slow model, over generated histories of claims and appeals.
+It's proved that `Ledger.settle`, `Ledger.portions` and `Ledger.record` always end, and don't panic unless memory runs out or 2^63 - 1 settlements have been recorded. `Ledger.record` accepts a settlement just when it passes the checks under [The settlements that are kept](#the-settlements-that-are-kept), and otherwise leaves the ledger as it was. An explanation's `causes`, `amount` and `total` are only tested.
