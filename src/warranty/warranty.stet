@@ -160,13 +160,10 @@ pub fn Ledger.settle(self, contract: Contract, facts: Facts) -> Settlement fails
     sampling.valid_samples(facts.samples, facts.verdicts),
   )
   lines = costs.apportion(contract, facts.claims, valid)
-  Settlement {
-    number: @next_number(),
-    notes: notes_between(@balances, supplier_portions(lines)),
-    lines,
-    parts,
-    contract,
-  }
+  due = notes_between(@balances, supplier_portions(lines))
+  prove if due.size > 0 { @billed(due[0].group) != supplier_owes(lines, due[0].group) }
+
+  Settlement { number: @next_number(), notes: due, lines, parts, contract }
 }
 
 // Returns each claim's portions in the settlement that `settle` gives, in order of market, month
